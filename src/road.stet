@@ -1,0 +1,43 @@
+// The road's profile, and the points along it where a stop is checked.
+
+pub const feet_per_mile = 5280.0
+
+pub type Miles = Decimal(2)
+pub type Length = Miles where 0.01 <= it <= 100
+
+// The drop for every 100 ft traveled on the level. A climb is negative.
+pub type Percent = Decimal(2)
+pub type Grade = Percent where -30 <= it <= 30
+
+type Stretch { end: Miles, grade: Grade }
+
+pub type Road { stretches: List<Stretch> } where stretches.size > 0
+
+pub fn to_feet(miles: Miles) -> F64 { F64(miles) * feet_per_mile }
+
+pub fn Road.new(length: Length, grade: Grade) -> Road {
+  Road { stretches: [Stretch { end: length, grade }] }
+}
+
+// Adds a stretch at the bottom.
+pub fn Road.extend(edit self, length: Length, grade: Grade) {
+  @stretches.push(Stretch { end: @length() + length, grade })
+}
+
+pub fn Road.length(self) -> Miles { @stretches[@stretches.size - 1].end }
+
+// The last grade goes on past the bottom, so that a late stop gets no help from road that nobody
+// described.
+pub fn Road.grade_at(self, feet: F64) -> Grade {
+  before_last = @stretches[..@stretches.size - 1]
+  @stretches[before_last.partition_point(stretch => to_feet(stretch.end) <= feet)].grade
+}
+
+// The top, every tenth of a mile and the end of every stretch, in order.
+pub fn Road.checked_miles(self) -> List<Miles> {
+  var miles = List.filled_by(@length().units / 10 + 1, tenth => Miles.units(tenth * 10))
+  miles.append(@stretches.map(stretch => stretch.end))
+  miles.sort()
+  miles.dedup()
+  miles
+}

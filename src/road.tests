@@ -1,0 +1,16 @@
+fn dip() -> Road {
+  var road = Road(0.25, 6)
+  road.extend(0.05, 0)
+  road.extend(0.12, -2)
+  road
+}
+
+test "each stretch has its grade, and the last goes on past the bottom" {
+  expect [0.0, 1319.0, 1320.0, 1600.0, 99_000.0].map(feet => dip().grade_at(feet).units)
+    == [600, 600, 0, -200, -200]
+}
+
+test "the top, each tenth of a mile and each stretch's end are checked once" {
+  expect dip().checked_miles().map(mile => mile.units) == [0, 10, 20, 25, 30, 40, 42]
+  expect Road(0.01, 6).checked_miles().map(mile => mile.units) == [0, 1]
+}
