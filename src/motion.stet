@@ -1,0 +1,109 @@
+// The moving truck, a tenth of a second at a time.
+import ./air { Air }
+import ./drums { Drum }
+import ./road { Road }
+import ./truck { Gear, Truck }
+
+pub const ticks_per_second = 10
+pub const tick_seconds = 1.0 / F64(ticks_per_second)
+
+const feet_per_second_per_mph = road.feet_per_mile / 3600.0
+const gravity_mph_per_second = 32.174 / feet_per_second_per_mph
+const pound_mph_per_hp = 375.0
+
+const rolling_resistance = 0.007  // A share of the weight, as is the tires' grip.
+const tire_grip = 0.65
+const wind_pounds_per_mph_squared = 0.16
+const engine_friction_hp = 40.0
+const engine_power_hp = 450.0
+const tank_cubic_inches_per_brake = 900.0
+
+// All that stays the same on the way down.
+pub data Course { road: Road, truck: Truck }
+
+// All that changes on the way down.
+pub data Rig {
+  ticks: Int = 0,
+  feet: F64 = 0.0,
+  mph: F64,
+  gear: Gear,
+  is_engine_brake_on: Bool = false,
+  air: Air,
+  drums: List<Drum>,  // In the order of the truck's brakes.
+}
+
+// What the driver's feet do. The throttle is used only to keep the truck from falling below
+// `min_mph`.
+pub type Pedals = brake(psi: F64) | throttle(min_mph: F64) | neither
+
+// The truck at the top.
+pub fn Rig.new(truck: Truck, gear: Gear, mph: F64) -> Rig {
+  Rig { mph, gear, air: Air(), drums: truck.brakes.map(brake => Drum(brake.stroke)) }
+}
+
+// The speed that one pound of force adds in one tick.
+fn mph_per_pound(truck: Truck) -> F64 { gravity_mph_per_second * tick_seconds / F64(truck.pounds) }
+
+// The pull of the hill, less what the tires and the wind take.
+fn Rig.downhill_force(self, course: Course) -> F64 {
+  slope = F64(course.road.grade_at(@feet)) / 100.0
+  pull = F64(course.truck.pounds) * (slope - rolling_resistance) / (1.0 + slope * slope).sqrt()
+  pull - wind_pounds_per_mph_squared * @mph * @mph
+}
+
+// The force at the road from an engine that makes or absorbs `hp` at its limit. This is why the
+// gear matters: half the top speed gives twice the force.
+fn Rig.geared_force(self, hp: F64) -> F64 { hp * pound_mph_per_hp / F64(@gear.top_mph) }
+
+// The engine's drag grows with its speed, so in one tick it divides the truck's speed by this.
+// Subtracting the drag instead would overshoot in a very low gear.
+fn Rig.engine_damping(self, truck: Truck) -> F64 {
+  hp = engine_friction_hp + if @is_engine_brake_on { F64(truck.engine_brake_hp) } else { 0.0 }
+  1.0 + @geared_force(hp) / F64(@gear.top_mph) * mph_per_pound(truck)
+}
+
+// The pedal pressure that would bring the truck to `mph` in one tick, as far as the air allows.
+pub fn Rig.psi_to_reach(self, course: Course, mph: F64) -> F64 {
+  excess_mph = @mph - mph * @engine_damping(course.truck)
+  force = @downhill_force(course) + excess_mph / mph_per_pound(course.truck)
+  drums.psi_for(@drums, force, @air.tank_psi)
+}
+
+fn Rig.next_mph(self, course: Course, pedals: Pedals, brake_force: F64) -> F64 {
+  per_pound = mph_per_pound(course.truck)
+  without_engine = @mph + (@downhill_force(course) - brake_force) * per_pound
+  held_back = max(without_engine / @engine_damping(course.truck), 0.0)
+  if pedals is :throttle(min_mph) and not @air.are_springs_on {
+    flat_out = without_engine + @geared_force(engine_power_hp) * per_pound
+    governed = min(min_mph, F64(@gear.top_mph))
+    return max(held_back, min(flat_out, governed))
+  }
+
+  held_back
+}
+
+fn Rig.step_air(edit self, pedals: Pedals) {
+  tank_volume = tank_cubic_inches_per_brake * F64(@drums.size)
+  volume_ratio = @drums.sum(drum => drum.chamber_volume()) / tank_volume
+  @air.pump(@mph / F64(@gear.top_mph), tick_seconds)
+  @air.apply(if pedals is :brake(psi) { psi } else { 0.0 }, volume_ratio)
+}
+
+pub fn Rig.step(edit self, course: Course, pedals: Pedals) {
+  @step_air(pedals)
+
+  psi = @air.braking_psi()
+  offered = drums.total_force(@drums, psi)
+  traction = tire_grip * F64(course.truck.pounds)
+  usable_share = if offered > traction { traction / offered } else { 1.0 }
+
+  mph = @next_mph(course, pedals, offered * usable_share)
+  feet = (@mph + mph) / 2.0 * feet_per_second_per_mph * tick_seconds
+  for edit drum in @drums {
+    drum.absorb(drum.force(psi) * usable_share * feet, mph, tick_seconds)
+  }
+
+  @mph = mph
+  @feet += feet
+  @ticks += 1
+}

@@ -1,0 +1,69 @@
+import ./samples { high, hill, low, middle }
+
+fn after(course: Course, take rig: Rig, pedals: Pedals, seconds: Int) -> Rig {
+  for _ in 0..seconds * 10 { rig.step(course, pedals) }
+  rig
+}
+
+test "a coasting truck gains the speed that's worked out by hand" {
+  course = hill(1, 6)
+
+  // 4,791 lb of hill, less 559 of tires, 149 of wind and 93 of engine, is 1.094 mph a second.
+  expect after(course, Rig(course.truck, high, 30.0), :neither, 1).mph.is_near(31.094, 0.002)
+}
+
+test "the engine brake alone holds a low gear, and not a high one" {
+  course = hill(9, 6)
+  start = Rig { ..Rig(course.truck, low, 15.0), is_engine_brake_on: true }
+
+  // 319 lb for each mph balances the hill's 4,204 lb at 13.2 mph.
+  expect after(course, start, :neither, 120).mph.is_near(13.2, 0.05)
+  expect after(course, Rig { ..start, gear: high }, :neither, 120).mph > 70.0
+}
+
+test "the strongest engine brake in the lowest gear settles without swinging" {
+  var course = hill(1, 30)
+  course.truck.pounds = 5000
+  course.truck.engine_brake_hp = 2000
+  var rig = Rig(course.truck, Gear { name: "crawler", top_mph: 2 }, 2.0)
+  rig.is_engine_brake_on = true
+  for _ in 0..20 {
+    before = rig.mph
+    rig.step(course, :neither)
+    expect 0.0 < rig.mph <= before
+  }
+}
+
+test "the drums take the energy that the truck loses, apart from its drag" {
+  var course = hill(1, each(0, 6), each(1, 2))
+  course.truck.pounds = each(20_000, 80_000)
+  weight = F64(course.truck.pounds)
+  angle = (F64(course.road.grade_at(0.0)) / 100.0).atan()
+
+  var rig = Rig(course.truck, high, 60.0), dragged = 0.0
+  while rig.mph > 10.0 {
+    before = rig.feet
+    rig.step(course, :brake(60.0))
+    mph = (rig.feet - before) * 10.0 * 15.0 / 22.0
+    drag = 0.007 * weight * angle.cos() + 0.16 * mph * mph + 40.0 * 375.0 * mph / 4900.0
+    dragged += drag * (rig.feet - before)
+  }
+
+  slowed = weight / 32.174 / 2.0 * (88.0 * 88.0 - (rig.mph * 22.0 / 15.0).powi(2))
+  lost = slowed + weight * angle.sin() * rig.feet - dragged
+  expect (rig.drums.sum(drum => drum.work) / lost).is_near(1.0, 0.001)
+}
+
+test "a light truck can't brake harder than its tires grip" {
+  var course = hill(1, 0)
+  course.truck.pounds = 20_000
+  expect after(course, Rig(course.truck, high, 30.0), :brake(125.0), 1).mph.is_near(15.4, 0.1)
+}
+
+test "the throttle holds a speed, but not past the engine's limit or its power" {
+  level = hill(1, 0)
+  start = Rig(level.truck, middle, 30.0)
+  expect after(level, start, :throttle(30.0), 60).mph == 30.0
+  expect after(level, start, :throttle(60.0), 60).mph == 40.0
+  expect after(hill(1, -10), start, :throttle(30.0), 60).mph == 0.0
+}

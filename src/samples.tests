@@ -1,0 +1,23 @@
+// Trucks and roads that the tests share.
+import ./drums { Stroke }
+import ./motion { Course }
+import ./road { Grade, Length, Road }
+import ./truck { Brake, Gear, Truck }
+
+pub const low = Gear { name: "low", top_mph: 20 }
+pub const middle = Gear { name: "middle", top_mph: 40 }
+pub const high = Gear { name: "high", top_mph: 70 }
+
+// A loaded truck with ten brakes, on one steady grade.
+pub fn hill(miles: Length, grade: Grade, stroke: Stroke = 1.5) -> Course {
+  Course {
+    road: Road(miles, grade),
+    truck: Truck {
+      pounds: 80_000,
+      limit_rpm: 2000,
+      engine_brake_hp: 300,
+      gears: [low, middle, high],
+      brakes: List.filled_by(10, i => Brake { name: "b{i}", stroke }),
+    },
+  }
+}
