@@ -33,6 +33,9 @@ pub fn Air.apply(edit self, wanted_psi: F64, volume_ratio: F64) {
   if wanted_psi > @applied_psi {
     // Air flows until the chambers have what's wanted, or are level with the tanks.
     rise = min(wanted_psi - @applied_psi, (@tank_psi - @applied_psi) / (1.0 + volume_ratio))
+    prove 0.0 <= @tank_psi - @applied_psi <= @tank_psi
+    prove 0.0 <= rise <= @tank_psi
+    prove 0.0 <= rise * volume_ratio <= rise
     @tank_psi -= rise * volume_ratio
   }
 
