@@ -1,0 +1,52 @@
+// Driving habits: what a scripted driver does, and where.
+import ./motion { Course, Pedals, Rig }
+import ./road { Miles }
+import ./truck { Gear, Mph }
+
+const firm_mph_per_second = 5.0 / 3.0  // The usual advice for a snub is 5 mph in 3 seconds.
+const fanning_psi = 40.0
+
+pub type PedalPsi = Int where 1 <= it <= 125
+
+// A way to use the brake pedal.
+pub type Style =
+  | hold(Mph)                  // Just enough steady pressure to keep this speed.
+  | snub(high: Mph, low: Mph)  // Brake firmly from one speed to the other, and then let go.
+  | fan(Mph)                   // Jab the pedal once a second while over this speed.
+  | drag(PedalPsi)             // The same pressure, whatever the speed does.
+  | no_brakes
+
+pub type Action = shift(Gear) | engine_brake(is_on: Bool) | style(Style)
+pub data Cue { mile: Miles, action: Action }
+
+// The driver starts in `gear`, holding `mph` with the engine brake off, and then follows the cues,
+// which are in the order of their miles.
+pub data Habit { name: Text, gear: Gear, mph: Mph, cues: List<Cue> }
+
+pub fn Style.pedals(self, course: Course, rig: Rig) -> Pedals {
+  is_pressed = rig.air.applied_psi > 0.0
+  match self {
+    :hold(mph) => hold(course, rig, F64(mph))
+    :snub(high, low) => {
+      is_braking = if is_pressed { rig.mph > F64(low) } else { rig.mph >= F64(high) }
+      if not is_braking { return :throttle(F64(low)) }
+      :brake(rig.psi_to_reach(course, firmly_slowed(rig.mph)))
+    }
+    :fan(mph) => {
+      beat = rig.ticks % motion.ticks_per_second
+      starts_jab = beat == 0 and rig.mph > F64(mph)
+      is_in_jab = is_pressed and beat < motion.ticks_per_second / 2
+      if starts_jab or is_in_jab { :brake(fanning_psi) } else { :throttle(F64(mph)) }
+    }
+    :drag(psi) => :brake(F64(psi))
+    :no_brakes => :neither
+  }
+}
+
+// The speed after one tick of firm braking.
+fn firmly_slowed(mph: F64) -> F64 { mph - firm_mph_per_second * motion.tick_seconds }
+
+fn hold(course: Course, rig: Rig, mph: F64) -> Pedals {
+  psi = rig.psi_to_reach(course, max(mph, firmly_slowed(rig.mph)))
+  if psi > 0.0 { :brake(psi) } else { :throttle(mph) }
+}
