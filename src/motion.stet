@@ -18,8 +18,14 @@ const engine_friction_hp = 40.0
 const engine_power_hp = 450.0
 const tank_cubic_inches_per_brake = 900.0
 
+pub type Room = Int where 50 <= it <= 5280
+
 // All that stays the same on the way down.
-pub data Course { road: Road, truck: Truck }
+pub data Course {
+  road: Road,
+  truck: Truck,
+  stopping_feet: Room,  // A stop that takes more road than this doesn't count.
+}
 
 // All that changes on the way down.
 pub data Rig {

@@ -19,5 +19,6 @@ pub fn hill(miles: Length, grade: Grade, stroke: Stroke = 1.5) -> Course {
       gears: [low, middle, high],
       brakes: List.filled_by(10, i => Brake { name: "b{i}", stroke }),
     },
+    stopping_feet: 1000,
   }
 }

@@ -1,0 +1,44 @@
+import ./samples { high, hill, low, middle }
+import ./truck { Gear }
+
+fn stop_from(course: Course, gear: Gear, mph: F64) -> Stop {
+  try_stop(course, Rig(course.truck, gear, mph))
+}
+
+test "a cold stop on the level takes the distance that's worked out by hand" {
+  // 44 ft of lag, and then 87.8 ft/s at 46,900 lb, or 18.9 ft/s each second, for 204 ft.
+  expect stop_from(hill(1, 0), high, 60.0) is :clean(246..=250)
+}
+
+test "a stop has to fit in the room, to the foot" {
+  course = hill(1, 6)
+  :clean(feet) = stop_from(course, high, 60.0) else panic("cold brakes stop")
+  expect stop_from(Course { ..course, stopping_feet: feet }, high, 60.0) == :clean(feet)
+  expect stop_from(Course { ..course, stopping_feet: feet - 1 }, high, 60.0) == :impossible
+}
+
+test "speed that's gained before the brakes bite can overspeed the engine" {
+  expect stop_from(hill(1, 6), middle, 39.0) is :clean(_)
+  expect stop_from(hill(1, 6), middle, 39.9) is :overspeeding(_)
+}
+
+test "faded drums can't stop the truck" {
+  course = hill(1, 6)
+  var rig = Rig(course.truck, high, 60.0)
+  for edit drum in rig.drums { drum.absorb(750.0 * 15_000.0, 0.0, 0.0) }
+  expect try_stop(course, rig) == :impossible
+}
+
+test "low air makes a stop longer" {
+  course = hill(1, 0)
+  var rig = Rig(course.truck, high, 60.0)
+  rig.air.apply(125.0, 1.0)
+  rig.air.apply(0.0, 1.0)
+  expect try_stop(course, rig) is :clean(430..=470)
+}
+
+test "creeping against the engine isn't a stop" {
+  course = hill(1, 0.8, stroke: 4)
+  creeping = Rig { ..Rig(course.truck, low, 2.0), is_engine_brake_on: true }
+  expect try_stop(course, creeping) == :impossible
+}
