@@ -23,6 +23,12 @@ pub data Cue { mile: Miles, action: Action }
 // which are in the order of their miles.
 pub data Habit { name: Text, gear: Gear, mph: Mph, cues: List<Cue> }
 
+pub spec fn Habit.uses_only(self, gears: [Gear]) -> Bool {
+  gears.has(@gear) and every cue in @cues {
+    if cue.action is :shift(gear) { gears.has(gear) }
+  }
+}
+
 pub fn Style.pedals(self, course: Course, rig: Rig) -> Pedals {
   is_pressed = rig.air.applied_psi > 0.0
   match self {

@@ -15,6 +15,10 @@ pub type Road { stretches: List<Stretch> } where stretches.size > 0
 
 pub fn to_feet(miles: Miles) -> F64 { F64(miles) * feet_per_mile }
 
+pub fn to_miles(feet: F64) -> Miles {
+  Miles.from_float(feet / feet_per_mile, :down) else panic("a place on the road fits in Miles")
+}
+
 pub fn Road.new(length: Length, grade: Grade) -> Road {
   Road { stretches: [Stretch { end: length, grade }] }
 }

@@ -1,8 +1,9 @@
 // Trucks and roads that the tests share.
 import ./drums { Stroke }
+import ./habits { Action, Cue, Habit }
 import ./motion { Course }
-import ./road { Grade, Length, Road }
-import ./truck { Brake, Gear, Truck }
+import ./road { Grade, Length, Miles, Road }
+import ./truck { Brake, Gear, Mph, Truck }
 
 pub const low = Gear { name: "low", top_mph: 20 }
 pub const middle = Gear { name: "middle", top_mph: 40 }
@@ -21,4 +22,8 @@ pub fn hill(miles: Length, grade: Grade, stroke: Stroke = 1.5) -> Course {
     },
     stopping_feet: 1000,
   }
+}
+
+pub fn habit(gear: Gear, mph: Mph, cues: [(Miles, Action)] = []) -> Habit {
+  Habit { name: "sample", gear, mph, cues: cues.map(((mile, action)) => Cue { mile, action }) }
 }

@@ -1,0 +1,131 @@
+// Drives one habit down the road, and tries a stop at every checked point.
+import ./habits { Action, Habit, Style }
+import ./motion { Course, Rig }
+import ./road { Miles }
+import ./stopping { Stop, try_stop }
+import ./truck { Gear, Truck }
+
+const halted_mph = 1.0
+const wrecking_revs = 1.5  // As a share of the engine's limit.
+
+pub type Ending = bottom | halted | engine_wrecked
+
+pub type Incident =
+  | shifted(Gear)
+  | shift_refused(Gear)
+  | first_fade(brake: Text)
+  | low_air
+  | springs_on
+  | overspeed
+
+pub data Event { mile: Miles, mph: F64, incident: Incident }
+pub data Point { mile: Miles, rig: Rig, stop: Stop }
+
+pub data Run {
+  points: List<Point>,  // If the run ends early, the last of them is where it ends.
+  events: List<Event>,
+  ending: Ending,
+}
+
+pub fn drive(course: Course, habit: Habit) -> Run {
+  // A run that reaches the bottom has skipped no checked point.
+  claim if result.ending is :bottom {
+    result.points.map(point => point.mile) == course.road.checked_miles()
+  }
+
+  // Each stop was tried with the speed, heat and air that the truck had there.
+  claim every point in result.points { point.stop == try_stop(course, point.rig) }
+
+  // The truck stays in listed gears.
+  claim if habit.uses_only(course.truck.gears) {
+    every point in result.points { course.truck.gears.has(point.rig.gear) }
+  }
+
+  var trip = Trip { rig: Rig(course.truck, habit.gear, F64(habit.mph)), style: :hold(habit.mph) }
+  var points = List<Point>()
+  miles = course.road.checked_miles()
+  for at, mile in miles {
+    invariant points.map(point => point.mile) == miles[..at]
+
+    trip.follow_cues(course.truck, habit)
+    while trip.rig.feet < road.to_feet(mile) {
+      trip.step(course)
+      if early_ending(trip.rig) is some(ending) {
+        points.push(check_point(course, road.to_miles(trip.rig.feet), trip.rig))
+        return Run { points, events: trip.events, ending }
+      }
+
+      trip.follow_cues(course.truck, habit)
+    }
+
+    points.push(check_point(course, mile, trip.rig))
+  }
+
+  Run { points, events: trip.events, ending: :bottom }
+}
+
+fn check_point(course: Course, mile: Miles, rig: Rig) -> Point {
+  Point { mile, rig, stop: try_stop(course, rig) }
+}
+
+fn early_ending(rig: Rig) -> Ending? {
+  if rig.mph < halted_mph { return :halted }
+  if rig.mph > wrecking_revs * F64(rig.gear.top_mph) { return :engine_wrecked }
+  none
+}
+
+// A run in progress.
+type Trip { rig: Rig, style: Style, cues_done: Size = 0, events: List<Event> = [] }
+
+fn Trip.follow_cues(edit self, truck: Truck, habit: Habit) {
+  claim if habit.uses_only(truck.gears) and truck.gears.has(old @rig.gear) {
+    truck.gears.has(@rig.gear)
+  }
+
+  while habit.cues.get(@cues_done) is some(cue) and road.to_feet(cue.mile) <= @rig.feet {
+    @act(truck, cue.action)
+    @cues_done += 1
+  }
+}
+
+fn Trip.act(edit self, truck: Truck, action: Action) {
+  // The gear changes only for a shift, and never to one that would overspeed the engine.
+  claim if @rig.gear != old @rig.gear {
+    action == :shift(@rig.gear) and not truck.overspeeds(@rig.gear, @rig.mph)
+  }
+
+  match action {
+    :shift(gear) if truck.overspeeds(gear, @rig.mph) => @note(:shift_refused(gear))
+    :shift(gear) => {
+      @rig.gear = gear
+      @note(:shifted(gear))
+    }
+    :engine_brake(is_on) => @rig.is_engine_brake_on = is_on
+    :style(style) => @style = style
+  }
+}
+
+fn Trip.step(edit self, course: Course) {
+  @rig.step(course, @style.pedals(course, @rig))
+
+  if @rig.air.is_low() { @note_once(:low_air) }
+  if @rig.air.are_springs_on { @note_once(:springs_on) }
+  if course.truck.overspeeds(@rig.gear, @rig.mph) { @note_once(:overspeed) }
+  if @rig.drums.find_where(drum => drum.is_fading()) is some(at) and not any_fade(@events) {
+    @note(:first_fade(course.truck.brakes[at].name))
+  }
+}
+
+fn Trip.note(edit self, incident: Incident) {
+  @events.push(Event { mile: road.to_miles(@rig.feet), mph: @rig.mph, incident })
+}
+
+fn Trip.note_once(edit self, incident: Incident) {
+  if not @events.any(event => event.incident == incident) { @note(incident) }
+}
+
+fn any_fade(events: [Event]) -> Bool { events.any(event => event.incident is :first_fade(_)) }
+
+pub fn Run.has_faded(self) -> Bool { any_fade(@events) }
+
+pub fn Run.has_overspeeded(self) -> Bool { @events.any(event => event.incident is :overspeed) }

@@ -1,0 +1,44 @@
+import ./samples { habit, high, hill, low, middle }
+
+fn Run.incidents(self) -> List<Incident> { @events.map(event => event.incident) }
+
+test "an easy run reaches the bottom, and trying stops doesn't disturb it" {
+  run = drive(hill(1.05, 3), habit(middle, 35))
+  expect run.ending == :bottom and run.events.is_empty() and run.points.size == 12
+  for point in run.points {
+    expect point.stop is :clean(_) and point.rig.mph.is_near(35.0, 0.001)
+    expect 0.0 <= point.rig.feet - road.to_feet(point.mile) < 5.2
+  }
+}
+
+test "riding the brakes ends in fade, and then a runaway" {
+  run = drive(hill(12, 7), habit(middle, 35))
+  expect run.incidents() == [:first_fade("b0"), :overspeed]
+  expect run.has_faded() and run.has_overspeeded() and run.ending == :engine_wrecked
+}
+
+test "fanning ends in a warning, and then the spring brakes" {
+  run = drive(hill(5, 6), habit(middle, 35, [(0, :style(:fan(35)))]))
+  expect run.incidents() == [:low_air, :springs_on] and run.ending == :halted
+}
+
+test "a downshift is refused until the truck has slowed for it" {
+  cues: List<(Miles, Action)> = [
+    (0.1, :shift(middle)),
+    (0.2, :style(:hold(35))),
+    (0.5, :shift(middle)),
+  ]
+  run = drive(hill(0.6, 4), habit(high, 50, cues))
+  expect run.events.map(event => (event.mile.units, event.incident))
+    == [(10, :shift_refused(middle)), (50, :shifted(middle))]
+  expect run.points.map(point => point.rig.gear) == [high, high, high, high, high, middle, middle]
+}
+
+test "the engine brake spares the drums" {
+  run = drive(hill(0.3, 6), habit(low, 18, [(0, :engine_brake(true))]))
+  expect run.points.all(point => point.rig.drums.all(drum => drum.work == 0.0))
+}
+
+test "a climb that's too steep for the gear ends the run" {
+  expect drive(hill(2, -8), habit(high, 40)).ending == :halted
+}
