@@ -46,6 +46,10 @@ pub fn drive(course: Course, habit: Habit) -> Run {
   miles = course.road.checked_miles()
   for at, mile in miles {
     invariant points.map(point => point.mile) == miles[..at]
+    invariant if habit.uses_only(course.truck.gears) {
+      course.truck.gears.has(trip.rig.gear)
+        and every point in points { course.truck.gears.has(point.rig.gear) }
+    }
 
     trip.follow_cues(course.truck, habit)
     while trip.rig.feet < road.to_feet(mile) {
@@ -106,6 +110,8 @@ fn Trip.act(edit self, truck: Truck, action: Action) {
 }
 
 fn Trip.step(edit self, course: Course) {
+  claim @rig.gear == old @rig.gear
+
   @rig.step(course, @style.pedals(course, @rig))
 
   if @rig.air.is_low() { @note_once(:low_air) }
