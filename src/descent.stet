@@ -134,4 +134,8 @@ fn any_fade(events: [Event]) -> Bool { events.any(event => event.incident is :fi
 
 pub fn Run.has_faded(self) -> Bool { any_fade(@events) }
 
-pub fn Run.has_overspeeded(self) -> Bool { @events.any(event => event.incident is :overspeed) }
+pub fn Run.last_point(self) -> read Point { @points[@points.size - 1] }
+
+pub fn Run.hottest_degrees(self) -> F64 {
+  @points.map(point => point.rig.hottest_degrees()).max() else panic("a run starts with a point")
+}

@@ -14,7 +14,7 @@ test "an easy run reaches the bottom, and trying stops doesn't disturb it" {
 test "riding the brakes ends in fade, and then a runaway" {
   run = drive(hill(12, 7), habit(middle, 35))
   expect run.incidents() == [:first_fade("b0"), :overspeed]
-  expect run.has_faded() and run.has_overspeeded() and run.ending == :engine_wrecked
+  expect run.has_faded() and run.ending == :engine_wrecked
 }
 
 test "fanning ends in a warning, and then the spring brakes" {

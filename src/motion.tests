@@ -25,7 +25,7 @@ test "the strongest engine brake in the lowest gear settles without swinging" {
   var course = hill(1, 30)
   course.truck.pounds = 5000
   course.truck.engine_brake_hp = 2000
-  var rig = Rig(course.truck, Gear { name: "crawler", top_mph: 2 }, 2.0)
+  var rig = Rig(course.truck, Gear { name: "crawler", top_mph: 3 }, 3.0)
   rig.is_engine_brake_on = true
   for _ in 0..20 {
     before = rig.mph

@@ -3,12 +3,13 @@ import ./drums { Stroke }
 
 pub type Speed = Decimal(1)
 pub type Mph = Speed where 2 <= it <= 120
+pub type TopMph = Speed where 3 <= it <= 120
 pub type Pounds = Int where 5_000 <= it <= 500_000
 pub type Rpm = Int where 1_000 <= it <= 10_000
 pub type Horsepower = Int where 0 <= it <= 2_000
 
 // `top_mph` is the road speed at which this gear brings the engine to its limit.
-pub data Gear { name: Text, top_mph: Mph }
+pub data Gear { name: Text, top_mph: TopMph }
 pub data Brake { name: Text, stroke: Stroke }
 
 pub data Truck {

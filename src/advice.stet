@@ -1,0 +1,91 @@
+// Judges each gear, and recommends the highest that works.
+import ./descent { Run }
+import ./habits { Cue, Habit }
+import ./motion { Course }
+import ./road { Miles }
+import ./truck { Gear, Mph }
+
+// Why a gear doesn't work.
+pub type Flaw = no_stop(Miles) | stop_overspeeds(Miles) | overspeeds(Miles) | unfinished(Miles)
+
+pub data Trial { gear: Gear, flaw: Flaw?, has_faded: Bool, hottest_degrees: F64 }
+
+pub data Advice {
+  trials: List<Trial>,  // In the order that the gears were listed.
+  recommended: Trial?,
+  highest_without_fade: Trial?,
+}
+
+// A gear is driven at 90% of its top speed, which leaves room for what the truck gains before its
+// brakes bite.
+pub fn trial_mph(gear: Gear) -> Mph { (gear.top_mph * 9).div(10, :down) }
+
+fn trial_habit(gear: Gear) -> Habit {
+  engine_brake = Cue { mile: 0, action: :engine_brake(true) }
+  Habit { name: gear.name, gear, mph: trial_mph(gear), cues: [engine_brake] }
+}
+
+// The spec's rule: the truck gets down in this gear, and a full stop is possible at every checked
+// point, all without overspeeding the engine.
+spec fn is_safe(run: Run) -> Bool {
+  run.ending is :bottom
+    and every point in run.points { point.stop is :clean(_) }
+    and every event in run.events { event.incident is not :overspeed }
+}
+
+pub fn advise(course: Course) -> Advice {
+  // A recommended gear is a listed one, and is safe.
+  claim if result.recommended is some(best) {
+    course.truck.gears.has(best.gear) and is_safe(descent.drive(course, trial_habit(best.gear)))
+  }
+
+  // If any listed gear is safe, then it or a higher one is recommended.
+  claim every gear in course.truck.gears {
+    if is_safe(descent.drive(course, trial_habit(gear))) {
+      result.recommended is some(best) and gear.top_mph <= best.gear.top_mph
+    }
+  }
+
+  trials = course.truck.gears.map(gear => try_gear(course, gear))
+  Advice {
+    recommended: highest_workable(trials),
+    highest_without_fade: highest_workable(trials.filter(trial => not trial.has_faded)),
+    trials,
+  }
+}
+
+fn try_gear(course: Course, gear: Gear) -> Trial {
+  claim result.gear == gear
+  claim (result.flaw is none) == is_safe(descent.drive(course, trial_habit(gear)))
+
+  run = descent.drive(course, trial_habit(gear))
+  Trial {
+    gear,
+    flaw: find_flaw(run),
+    has_faded: run.has_faded(),
+    hottest_degrees: run.hottest_degrees(),
+  }
+}
+
+fn find_flaw(run: Run) -> Flaw? {
+  claim (result is none) == is_safe(run)
+
+  for point in run.points {
+    match point.stop {
+      :clean(_) => {}
+      :overspeeding(_) => return :stop_overspeeds(point.mile)
+      :impossible => return :no_stop(point.mile)
+    }
+  }
+
+  // The engine can go over its limit and come back between two checked points.
+  for event in run.events {
+    if event.incident is :overspeed { return :overspeeds(event.mile) }
+  }
+
+  if run.ending is :bottom { none } else { :unfinished(run.last_point().mile) }
+}
+
+fn highest_workable(trials: [Trial]) -> Trial? {
+  trials.filter(trial => trial.flaw is none).max_by(trial => trial.gear.top_mph)
+}

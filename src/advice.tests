@@ -1,0 +1,47 @@
+import ./samples { high, hill, low, middle }
+
+fn recommended(course: Course) -> Gear? { advise(course).recommended?.gear }
+
+test "a harder hill needs a lower gear" {
+  expect recommended(hill(1, 3)) == high
+
+  // By hand, high's drums reach 565 F after 5 miles and 890 F after 10, where middle's reach 620 F.
+  expect recommended(hill(5, 7)) == high
+  expect recommended(hill(10, 7)) == middle
+  expect recommended(hill(6, 10)) == low
+}
+
+test "the highest gear is the fastest, however they're listed" {
+  var course = hill(0.2, 3)
+  course.truck.gears = [middle, high, low]
+  expect recommended(course) == high
+}
+
+test "a gear that the engine holds isn't recommended if the brakes can't stop the truck" {
+  advice = advise(hill(0.3, 6, stroke: 3))
+  expect advice.recommended is none and advice.highest_without_fade is none
+  expect advice.trials.all(trial => trial.flaw == :no_stop(0))
+}
+
+test "a gear isn't recommended if the stop would overspeed the engine" {
+  var course = hill(0.1, 0)
+  course.road.extend(0.01, 25)
+  course.truck.engine_brake_hp = 0
+  course.truck.gears = [low]
+  expect try_gear(course, low).flaw == :stop_overspeeds(0.1)
+  expect recommended(course) is none
+}
+
+test "a gear isn't recommended if it stalls on a climb before the descent" {
+  var course = hill(1, -7)
+  course.road.extend(0.2, 6)
+  expect try_gear(course, high).flaw is some(:unfinished(_))
+  expect recommended(course) == low
+}
+
+test "a workable gear that fades comes with one that doesn't" {
+  advice = advise(hill(10, 7))
+  expect advice.recommended is some(best) and best.gear == middle and best.has_faded
+  expect advice.trials[1].hottest_degrees.is_near(620.0, 5.0)
+  expect advice.highest_without_fade?.gear == low
+}
