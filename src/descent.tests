@@ -42,3 +42,22 @@ test "the engine brake spares the drums" {
 test "a climb that's too steep for the gear ends the run" {
   expect drive(hill(2, -8), habit(high, 40)).ending == :halted
 }
+
+// A made-up run, with a point at each whole mile.
+fn run_of(stops: [Stop]) -> Run {
+  rig = Rig(hill(1, 0).truck, low, 10.0)
+  points =
+    List.filled_by(stops.size, at => Point { mile: Miles.units(at * 100), rig, stop: stops[at] })
+  Run { points, events: [], ending: :bottom }
+}
+
+test "the last chance comes before a stop is first lost, even if it comes back" {
+  run = run_of([:clean(90), :overspeeding(900), :impossible, :impossible, :clean(500), :impossible])
+  expect run.last_chance() == 1
+  expect run.spans_without_stop().map(((from, to)) => "{from}-{to}") == ["2.00-3.00", "5.00-5.00"]
+}
+
+test "the last chance may be the end of the run, or there may be none" {
+  expect run_of([:clean(90), :clean(90)]).last_chance() == 1
+  expect run_of([:impossible, :clean(90)]).last_chance() is none
+}
