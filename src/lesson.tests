@@ -1,0 +1,70 @@
+const setup = """
+  road 1 mile 6.5% down  # The steep part.
+  road 0.5 miles level
+  road 0.25 miles 2% up
+  weight 80,000 lb
+  engine limit 2100 rpm
+  engine brake 300 hp
+  gear 5 up to 19.5 mph
+  gear 7 up to 36 mph
+  brake 1L stroke 1.625 in
+  """
+
+fn complaint(text: Str) -> Text {
+  _ = parse(text) catch mistake { return "{mistake.line else 0}: {mistake.message}" }
+  "accepted"
+}
+
+// The complaint about more lines, which begin at line 10.
+fn after_setup(more: Str) -> Text { complaint("{setup}\n{more}") }
+
+test "reads the road and the truck" {
+  course = parse(each(setup, "\u{FEFF}" + setup.replace("\n", "\r\n\r\n\t"))).course
+  expect course.road.length() == 1.75 and course.stopping_feet == 1000
+  expect [0.0, 6000.0, 8000.0].map(feet => course.road.grade_at(feet).units) == [650, 0, -200]
+  expect course.truck == Truck {
+    pounds: 80_000,
+    limit_rpm: 2100,
+    engine_brake_hp: 300,
+    gears: [Gear { name: "5", top_mph: 19.5 }, Gear { name: "7", top_mph: 36 }],
+    brakes: [Brake { name: "1L", stroke: 1.625 }],
+  }
+
+  expect parse("{setup}\nstop within 600 ft").course.stopping_feet == 600
+}
+
+test "says which line is missing" {
+  keyword = each("road", "weight", "engine limit", "engine brake", "gear", "brake")
+  text = setup.lines().filter(line => not line.starts_with(keyword)).join("\n")
+  expect complaint(text).starts_with("0: the lesson needs a line like '{keyword} ")
+}
+
+test "the examples in the messages are right" {
+  expect complaint(setup_examples.join("\n")) == "accepted"
+}
+
+test after_setup {
+  "weight 70000 lb"            => "10: the weight is given twice"
+  "gear 5 up to 20 mph"        => "10: gear 5 is listed twice"
+  "brake 1L stroke 2 in"       => "10: brake 1L is listed twice"
+  "weight 36000 kg"            => "10: expected something like 'weight 80,000 lb'"
+  "gear \u{1B}[2J up to 9 mph" => "10: there's a control character in this line"
+  "road 1 mile -6% down"       => "10: the grade must be a number from 0 to 30, in steps of 0.01, not '-6'"
+  "stop within 60,5 ft"        => "10: the room to stop must be a whole number from 50 to 5,280, not '60,5'"
+}
+
+test "a number that's out of range is refused" {
+  (good, bad) = each(
+    ("1 mile", "0 miles"),
+    ("1 mile", "100.01 miles"),
+    ("6.5%", "30.01%"),
+    ("80,000", "4999"),
+    ("80,000", "99999999999999999999"),
+    ("2100", "0"),
+    ("300", "-1"),
+    ("19.5", "2.9"),
+    ("1.625", "4.001"),
+    ("1.625", "NaN"),
+  )
+  expect complaint(setup.replace(good, bad)).contains(" must be a ")
+}
