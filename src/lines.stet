@@ -1,7 +1,12 @@
 // Splits a lesson file into lines of words, and reads the numbers in them.
+import ./wording { short }
 
 // What's wrong with a lesson file. `line` is none if something is missing from the whole file.
 pub data Mistake { line: Int?, message: Text }
+
+pub fn Mistake.describe(self) -> Text {
+  if @line is some(number) { "line {number}: {@message}" } else { @message }
+}
 
 pub data Line { number: Int, words: List<Str> }
 
@@ -52,5 +57,3 @@ pub fn Line.decimal<D: Decimal>(self, word: Str, what: Str, low: D, high: D) -> 
   range = "from {short(low)} to {short(high)}, in steps of {short(D.units(1))}"
   fail @mistake("{what} must be a number {range}, not '{word}'")
 }
-
-fn short<D: Decimal>(number: D) -> Text { number.text().without_trailing_zeros() }

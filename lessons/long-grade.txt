@@ -1,0 +1,31 @@
+# A loaded five-axle truck on a long mountain grade.
+
+# The road, from the top.
+road 1 mile 3% down
+road 4 miles 6% down
+road 4 miles 7% down
+road 1 mile 4% down
+
+weight 80,000 lb
+engine limit 2100 rpm
+engine brake 240 hp
+
+# Each gear's road speed at the engine limit.
+gear 5 up to 18 mph
+gear 6 up to 24 mph
+gear 7 up to 33 mph
+gear 8 up to 45 mph
+gear 9 up to 61 mph
+gear 10 up to 80 mph
+
+# Left and right on each axle. The trailer's last axle has been neglected.
+brake 1L stroke 1.5 in
+brake 1R stroke 1.5 in
+brake 2L stroke 1.25 in
+brake 2R stroke 1.25 in
+brake 3L stroke 1.5 in
+brake 3R stroke 1.625 in
+brake 4L stroke 1.75 in
+brake 4R stroke 1.75 in
+brake 5L stroke 2.25 in
+brake 5R stroke 2.5 in

@@ -1,0 +1,91 @@
+// Works through a lesson, and writes it out for the student.
+import unicode
+import ./advice { Advice, Flaw, Trial }
+import ./drums
+import ./lesson { Lesson }
+import ./motion { Course }
+import ./wording { heading, mile, paragraph, rounded, short }
+
+const caution = "This is a teaching model. Don't use it to plan a real descent."
+
+pub fn render(lesson: Lesson) -> Text {
+  course = lesson.course
+  var sections: List<Text> = [introduction(course)]
+  sections.push(gear_choice(advice.advise(course)))
+  sections.push(paragraph(caution))
+  sections.join("\n")
+}
+
+fn introduction(course: Course) -> Text {
+  var sentences: List<Text> = [
+    "The truck weighs {course.truck.pounds.with_commas()} lb,",
+    "and its engine's limit is {course.truck.limit_rpm} rpm.",
+    "The road ends at {mile(course.road.length())}.",
+    "Drums begin to fade at {rounded(drums.fade_degrees)} F.",
+    "A stop counts if it takes no more than {course.stopping_feet.with_commas()} ft.",
+  ]
+
+  limit = drums.adjustment_limit_inches
+  slack = course.truck.brakes.filter(brake => F64(brake.stroke) > limit).map(brake => brake.name)
+  if not slack.is_empty() {
+    sentences.push("Out of adjustment, with over {limit} in of stroke: {slack.join(", ")}.")
+  }
+
+  heading("Long downgrade brake lesson") + paragraph(sentences.join(" "))
+}
+
+fn gear_choice(verdict: Advice) -> Text {
+  var rows: List<List<Text>> = [["gear", "mph", "hottest F", "result"]]
+  for trial in verdict.trials {
+    result = if trial.flaw is some(flaw) {
+      describe_flaw(flaw)
+    } else if trial.has_faded {
+      "works, but the drums fade"
+    } else {
+      "works"
+    }
+
+    rows.push([
+      trial.gear.name,
+      advice.trial_mph(trial.gear).text(),
+      rounded(trial.hottest_degrees),
+      result,
+    ])
+  }
+
+  [
+    heading("Choosing a gear") + paragraph(
+      "Each gear is held all the way down, at a steady speed, with the engine brake on."
+    ),
+    unicode.format_table(rows, [:right, :right, :right, :left]),
+    recommendation(verdict),
+  ].join("\n")
+}
+
+fn describe_flaw(flaw: Flaw) -> Text {
+  match flaw {
+    :no_stop(at) => "can't stop at {mile(at)}"
+    :stop_overspeeds(at) => "a stop at {mile(at)} overspeeds the engine"
+    :overspeeds(at) => "overspeeds the engine at {mile(at)}"
+    :unfinished(at) => "doesn't get past {mile(at)}"
+  }
+}
+
+fn recommendation(verdict: Advice) -> Text {
+  best = verdict.recommended
+    else return paragraph("None of the listed gears works. No gear is recommended.")
+  headline = paragraph("Highest workable gear: {gear_and_speed(best)}.")
+  if not best.has_faded { return headline }
+
+  alternative = if verdict.highest_without_fade is some(cooler) {
+    "The highest that works with no fade is gear {gear_and_speed(cooler)}."
+  } else {
+    "No listed gear works without fade."
+  }
+
+  headline + paragraph("Its drums fade, which leaves less for an emergency. {alternative}")
+}
+
+fn gear_and_speed(trial: Trial) -> Text {
+  "{trial.gear.name}, at {advice.trial_mph(trial.gear)} mph"
+}
