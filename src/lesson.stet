@@ -1,8 +1,10 @@
 // Reads a lesson file. README.md describes its lines.
 import ./drums { Inches }
+import ./habits { Habit }
 import ./lines { Line, Mistake }
 import ./motion { Course, Room }
 import ./road { Grade, Miles, Percent, Road }
+import ./script
 import ./truck { Brake, Gear, Horsepower, Pounds, Rpm, Speed, Truck }
 
 const default_stopping_feet = 1000
@@ -19,9 +21,19 @@ const setup_examples: List<Text> = [
   "stop within 1000 ft",
 ]
 
-pub data Lesson { course: Course }
+pub data Lesson { course: Course, habits: List<Habit> }
 
-pub fn parse(text: Str) -> Lesson { Lesson { course: parse_course(lines.split(text)) } }
+pub fn parse(text: Str) -> Lesson {
+  // A lesson is accepted only if its habits keep to the listed gears.
+  claim if succeeds {
+    every habit in result.habits { habit.uses_only(result.course.truck.gears) }
+  }
+
+  all_lines = lines.split(text)
+  first_habit = all_lines.find_where(script.begins_habit) else all_lines.size
+  course = parse_course(all_lines[..first_habit])
+  Lesson { habits: script.parse_habits(course, all_lines[first_habit..]), course }
+}
 
 // What the lines so far have said about the road and the truck.
 type Setup {
