@@ -29,3 +29,18 @@ brake 4L stroke 1.75 in
 brake 4R stroke 1.75 in
 brake 5L stroke 2.25 in
 brake 5R stroke 2.5 in
+
+habit Gears down before the top
+  start in gear 6 at 22 mph
+  engine brake on
+  snub from 23 to 18 mph
+
+habit Rides the brakes, and downshifts too late
+  start in gear 9 at 45 mph
+  hold 45 mph
+  at mile 6.5 engine brake on
+  at mile 6.5 shift to gear 8
+
+habit Fans the pedal
+  start in gear 8 at 35 mph
+  at mile 1 fan at 35 mph

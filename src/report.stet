@@ -1,6 +1,8 @@
 // Works through a lesson, and writes it out for the student.
 import unicode
+import ./account
 import ./advice { Advice, Flaw, Trial }
+import ./descent
 import ./drums
 import ./lesson { Lesson }
 import ./motion { Course }
@@ -11,6 +13,10 @@ const caution = "This is a teaching model. Don't use it to plan a real descent."
 pub fn render(lesson: Lesson) -> Text {
   course = lesson.course
   var sections: List<Text> = [introduction(course)]
+  for habit in lesson.habits {
+    sections.push(account.render(course, habit.name, descent.drive(course, habit)))
+  }
+
   sections.push(gear_choice(advice.advise(course)))
   sections.push(paragraph(caution))
   sections.join("\n")
