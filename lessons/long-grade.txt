@@ -38,8 +38,8 @@ habit Gears down before the top
 habit Rides the brakes, and downshifts too late
   start in gear 9 at 45 mph
   hold 45 mph
-  at mile 6.5 engine brake on
-  at mile 6.5 shift to gear 8
+  at mile 7 engine brake on
+  at mile 7 shift to gear 8
 
 habit Fans the pedal
   start in gear 8 at 35 mph

@@ -13,8 +13,8 @@ const inches_per_degree = 0.001  // A hot drum grows away from its shoes.
 const outside_degrees = 70.0
 const starting_degrees = 150.0
 pub const fade_degrees = 500.0
-const fully_faded_degrees = 900.0
-const faded_friction = 0.2
+const fully_faded_degrees = 950.0
+const faded_friction = 0.1
 
 const pounds_per_psi = 42.0  // Ten cold brakes at 100 psi slow 80,000 lb at half a g.
 const energy_per_degree = 15_000.0

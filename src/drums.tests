@@ -16,6 +16,7 @@ test "a hotter or slacker brake never grips better" (
 test "grip is whole when cool, part when hot, and gone when the stroke runs out" {
   expect drum_at(1, 70).force(104.0).is_near(4200.0, 0.01)
   expect drum_at(1, 700).grip().is_near(42.0 * 0.6, 0.01)
+  expect drum_at(0.5, 1200).grip().is_near(42.0 * 0.1, 0.01)
   expect drum_at(2, 445).grip().is_near(42.0 * 0.5, 0.01)
   expect drum_at(2.5, 400).force(100.0) == 0.0
 }
