@@ -1,7 +1,7 @@
 // The moving truck, a tenth of a second at a time.
 import ./air { Air }
 import ./drums { Drum }
-import ./road { Road }
+import ./road { Grade, Road }
 import ./truck { Gear, Truck }
 
 pub const ticks_per_second = 10
@@ -54,11 +54,21 @@ pub fn Rig.hottest_degrees(self) -> F64 {
 // The speed that one pound of force adds in one tick.
 fn mph_per_pound(truck: Truck) -> F64 { gravity_mph_per_second * tick_seconds / F64(truck.pounds) }
 
-// The pull of the hill, less what the tires and the wind take.
+// The pull of a hill, less what the tires take.
+fn pull(truck: Truck, grade: Grade) -> F64 {
+  slope = F64(grade) / 100.0
+  F64(truck.pounds) * (slope - rolling_resistance) / (1.0 + slope * slope).sqrt()
+}
+
+// The forward force on the truck, apart from its engine and its brakes.
 fn Rig.downhill_force(self, course: Course) -> F64 {
-  slope = F64(course.road.grade_at(@feet)) / 100.0
-  pull = F64(course.truck.pounds) * (slope - rolling_resistance) / (1.0 + slope * slope).sqrt()
-  pull - wind_pounds_per_mph_squared * @mph * @mph
+  pull(course.truck, course.road.grade_at(@feet)) - wind_pounds_per_mph_squared * @mph * @mph
+}
+
+// Whether the brakes, as they're pressed now, would keep a standing truck from rolling either way.
+pub fn Rig.is_held(self, course: Course) -> Bool {
+  steepness = course.road.grade_at(@feet).abs()
+  drums.total_force(@drums, @air.braking_psi()) >= pull(course.truck, steepness)
 }
 
 // The force at the road from an engine that makes or absorbs `hp` at its limit. This is why the

@@ -27,7 +27,8 @@ pub fn try_stop(course: Course, start: Rig) -> Stop {
     if course.truck.overspeeds(rig.gear, rig.mph) { has_overspeeded = true }
 
     feet = (rig.feet - start.feet).ceil().to_int(0, course.stopping_feet) else return :impossible
-    if rig.mph == 0.0 {
+    if rig.mph == 0.0 and tick >= lag_ticks {
+      if not rig.is_held(course) { return :impossible }  // It would roll back down a climb.
       return if has_overspeeded { :overspeeding(feet) } else { :clean(feet) }
     }
   }

@@ -42,3 +42,9 @@ test "creeping against the engine isn't a stop" {
   creeping = Rig { ..Rig(course.truck, low, 2.0), is_engine_brake_on: true }
   expect try_stop(course, creeping) == :impossible
 }
+
+test "running out of speed on a climb is a stop only if the brakes can hold the truck" {
+  mph = each(1.0, 15.0)
+  expect stop_from(hill(1, -20), low, mph) is :clean(_)
+  expect stop_from(hill(1, -20, stroke: 3), low, mph) == :impossible
+}
