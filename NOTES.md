@@ -15,3 +15,18 @@
 4. The "last point to stop" is never too late: the truck could stop there, and at every checked point before it.
 5. A hotter or slacker brake never grips better, and the work that it drops goes to the others.
 6. Nothing comes free: the drums take all the energy that the brakes remove, and the brakes never get more pressure than the tanks hold.
+
+## Other rules
+- The checked points are the top, every tenth of a mile and the end of every stretch.
+- A trial stop is full pedal in the current gear, with the engine brake as it was. For the first half second the brakes press as they did before, which at the top is not at all.
+- A stop doesn't count if it takes over five minutes, or if the brakes then can't hold the truck on the grade.
+- A stop near the bottom is tried as if the last grade went on.
+- A stop that overspeeds the engine rules a gear out, but still counts for a habit's last point, and is marked there.
+- A gear is also ruled out if its engine overspeeds between checked points, or if it doesn't reach the bottom.
+- The highest gear is the one with the highest top speed, whatever its name or its place in the list.
+- A run ends early if the truck falls below 1 mph, or if its engine passes one and a half times its limit and is wrecked.
+- A driver who holds, snubs or fans eases the engine brake, and then uses up to 450 hp of throttle, to keep from falling below the scripted speed. The engine never lugs or stalls.
+- The outside air is at 70 F, and drums start at 150 F. They fade from 500 F, down to a tenth of their grip at 950 F. Heat also adds 0.1 in of stroke for each 100 F, and a brake weakens from 2 in of stroke to nothing at 2.75 in.
+- The tanks start at 125 psi, and the compressor cuts in below 100. The warning sounds below 60. Below 30 the spring brakes come on at every drum, and stay on.
+- A number outside these ranges is refused: 0.01 to 100 miles for one stretch, grades up to 30%, 5,000 to 500,000 lb, 1,000 to 10,000 rpm, 0 to 2,000 hp, 3 to 120 mph for a gear and 2 to 120 for a habit, 0.5 to 4 in of stroke, 1 to 125 psi, and 50 to 5,280 ft to stop.
+- A habit's lines have to be in the order of their miles, and on the road. It can't start above its gear's top speed.
