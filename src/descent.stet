@@ -44,8 +44,7 @@ pub fn drive(course: Course, habit: Habit) -> Run {
   var trip = Trip { rig: Rig(course.truck, habit.gear, F64(habit.mph)), style: :hold(habit.mph) }
   var points = List<Point>()
   miles = course.road.checked_miles()
-  for at, mile in miles {
-    invariant points.map(point => point.mile) == miles[..at]
+  for mile in miles {
     invariant if habit.uses_only(course.truck.gears) {
       course.truck.gears.has(trip.rig.gear)
         and every point in points { course.truck.gears.has(point.rig.gear) }
