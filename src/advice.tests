@@ -1,4 +1,6 @@
+import ./road { Grade, Length }
 import ./samples { high, hill, low, middle }
+import ./truck { Truck }
 
 fn recommended(course: Course) -> Gear? { advise(course).recommended?.gear }
 
@@ -29,6 +31,32 @@ test "a gear isn't recommended if the stop would overspeed the engine" {
   course.truck.engine_brake_hp = 0
   course.truck.gears = [low]
   expect try_gear(course, low).flaw == :stop_overspeeds(0.1)
+  expect recommended(course) is none
+}
+
+// The dips leave the tanks just above the compressor's cut-in, and the climb slows the truck. It
+// then takes the last grade short of air, and is too fast until the compressor catches up.
+test "a gear isn't recommended if it overspeeds only between checked points" {
+  var course = hill(0.01, 6)
+  rest: List<(Length, Grade)> = [
+    (0.01, 0),
+    (0.01, 4),
+    (0.01, 0),
+    (0.01, 6),
+    (0.01, 0),
+    (0.04, -6),
+    (0.09, 7),
+    (0.01, 0),
+  ]
+  for (length, grade) in rest { course.road.extend(length, grade) }
+
+  crawler = Gear { name: "crawler", top_mph: 9 }
+  course.truck = Truck { ..course.truck, pounds: 290_000, engine_brake_hp: 0, gears: [crawler] }
+  course.truck.brakes.truncate(4)
+
+  run = descent.drive(course, trial_habit(crawler))
+  expect run.ending == :bottom and run.points.all(point => point.stop is :clean(_))
+  expect try_gear(course, crawler).flaw == :overspeeds(0.13)
   expect recommended(course) is none
 }
 

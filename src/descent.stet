@@ -27,6 +27,10 @@ pub data Run {
   ending: Ending,
 }
 
+spec fn has_overspeed(events: [Event]) -> Bool {
+  any event in events { event.incident is :overspeed }
+}
+
 pub fn drive(course: Course, habit: Habit) -> Run {
   // A run that reaches the bottom has skipped no checked point.
   claim if result.ending is :bottom {
@@ -35,6 +39,11 @@ pub fn drive(course: Course, habit: Habit) -> Run {
 
   // Each stop was tried with the speed, heat and air that the truck had there.
   claim every point in result.points { point.stop == try_stop(course, point.rig) }
+
+  // An overspeed at any tick is recorded, even if it's over by the next checked point.
+  claim every Trip.step(after, _) returned _ {
+    if course.truck.overspeeds(after.rig.gear, after.rig.mph) { has_overspeed(result.events) }
+  }
 
   // The truck stays in listed gears.
   claim if habit.uses_only(course.truck.gears) {
@@ -110,6 +119,10 @@ fn Trip.act(edit self, truck: Truck, action: Action) {
 
 fn Trip.step(edit self, course: Course) {
   claim @rig.gear == old @rig.gear
+
+  // No overspeed is missed, forgotten or made up.
+  claim has_overspeed(@events)
+    == (has_overspeed(old @events) or course.truck.overspeeds(@rig.gear, @rig.mph))
 
   @rig.step(course, @style.pedals(course, @rig))
 

@@ -17,6 +17,16 @@ test "riding the brakes ends in fade, and then a runaway" {
   expect run.has_faded() and run.ending == :engine_wrecked
 }
 
+test "a slight overspeed is recorded once, though it's over by the next checked point" {
+  run = drive(hill(0.1, 6), habit(middle, 40, [(0, :style(:snub(40.2, 30)))]))
+  expect run.points.all(point => point.rig.mph <= 40.0)
+  expect run.incidents() == [:overspeed] and 40.0 < run.events[0].mph < 40.2
+}
+
+test "holding a gear's top speed isn't an overspeed" {
+  expect drive(hill(0.3, each(-1, 0, 6)), habit(middle, 40)).events.is_empty()
+}
+
 test "fanning ends in a warning, and then the spring brakes" {
   run = drive(hill(5, 6), habit(middle, 35, [(0, :style(:fan(35)))]))
   expect run.incidents() == [:low_air, :springs_on] and run.ending == :halted

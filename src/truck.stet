@@ -24,4 +24,19 @@ pub fn Truck.rpm(self, gear: Gear, mph: F64) -> F64 {
   (F64(@limit_rpm) * mph / F64(gear.top_mph)).round()
 }
 
-pub fn Truck.overspeeds(self, gear: Gear, mph: F64) -> Bool { @rpm(gear, mph) > F64(@limit_rpm) }
+// The engine is judged by the whole rpm that the report prints.
+pub fn Truck.overspeeds(self, gear: Gear, mph: F64) -> Bool {
+  // Up to the gear's top speed is never too fast, and 0.1% more always is.
+  claim if 0.0 <= mph <= F64(gear.top_mph) { not result }
+  claim if 1.001 * F64(gear.top_mph) <= mph <= 1000.0 { result }
+
+  spec exact_rpm = F64(@limit_rpm) * mph / F64(gear.top_mph)
+  spec whole_rpm = exact_rpm.round().to_int_clamped(0, 20_000)
+  prove if 0.0 <= mph <= F64(gear.top_mph) {
+    F64(whole_rpm) == exact_rpm.round() and whole_rpm <= @limit_rpm
+  } by {
+    prove 0.0 <= exact_rpm <= F64(@limit_rpm) + 0.25
+  }
+
+  @rpm(gear, mph) > F64(@limit_rpm)
+}
