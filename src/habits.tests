@@ -41,6 +41,11 @@ test "snubbing gives a slack brake more of the work than light steady pressure d
   expect held[0].work / held[1].work < snubbed[0].work / snubbed[1].work < 1.0
 }
 
+test "the compressor keeps up with snubbing" {
+  rigs = trace_of(hill(9, 6), :snub(35, 30), 300)
+  expect rigs.any(rig => rig.air.tank_psi < 100.0) and rigs.all(rig => rig.air.tank_psi > 95.0)
+}
+
 test "fanning drains the tanks until the spring brakes stop the truck" {
   end = end_of(hill(9, 6), :fan(35), 120)
   expect end.air.are_springs_on and end.mph == 0.0

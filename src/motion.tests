@@ -1,3 +1,4 @@
+import ./drums { Stroke }
 import ./samples { high, hill, low, middle }
 
 fn after(course: Course, take rig: Rig, pedals: Pedals, seconds: Int) -> Rig {
@@ -58,6 +59,27 @@ test "a light truck can't brake harder than its tires grip" {
   var course = hill(1, 0)
   course.truck.pounds = 20_000
   expect after(course, Rig(course.truck, high, 30.0), :brake(125.0), 1).mph.is_near(15.4, 0.1)
+}
+
+test "the compressor pumps in step with the engine's speed" {
+  course = hill(1, 0)
+
+  // It adds 0.5 psi a second at the engine's limit, and 20 mph is all of low, and half of middle.
+  (gear, gain) = each((low, 5.0), (middle, 2.5))
+  var rig = Rig(course.truck, gear, 20.0)
+  rig.air.apply(45.0, 1.0)
+  expect rig.air.tank_psi == 80.0
+  expect after(course, rig, :throttle(20.0), 10).air.tank_psi.is_near(80.0 + gain, 0.001)
+}
+
+test "an application takes more air if the brakes are slack" {
+  // At 150 F the strokes are 0.08 in longer, and no chamber goes past 2.75 in. So each takes 62.4,
+  // 92.4 or 112.5 cubic inches, from 900 of tank.
+  (inches, spent): (Stroke, F64) = each((1, 6.24), (2, 9.24), (4, 11.25))
+  course = hill(1, 0, stroke: inches)
+  var rig = Rig(course.truck, high, 30.0)
+  rig.step(course, :brake(90.0))
+  expect rig.air.applied_psi == 90.0 and rig.air.tank_psi.is_near(125.0 - spent, 0.001)
 }
 
 test "the throttle holds a speed, but not past the engine's limit or its power" {
