@@ -94,6 +94,13 @@ fn Trip.follow_cues(edit self, truck: Truck, habit: Habit) {
     truck.gears.has(@rig.gear)
   }
 
+  // No cue is followed before its mile, and the next one isn't due yet.
+  claim every at, cue in habit.cues {
+    if old @cues_done <= at < @cues_done { road.to_feet(cue.mile) <= @rig.feet }
+  }
+
+  claim not (habit.cues.get(@cues_done) is some(next) and road.to_feet(next.mile) <= @rig.feet)
+
   while habit.cues.get(@cues_done) is some(cue) and road.to_feet(cue.mile) <= @rig.feet {
     @act(truck, cue.action)
     @cues_done += 1
@@ -105,6 +112,21 @@ fn Trip.act(edit self, truck: Truck, action: Action) {
   claim if @rig.gear != old @rig.gear {
     action == :shift(@rig.gear) and not truck.overspeeds(@rig.gear, @rig.mph)
   }
+
+  // Any other shift goes in.
+  claim if action is :shift(gear) and not truck.overspeeds(gear, @rig.mph) { @rig.gear == gear }
+
+  // The engine brake and the pedal are as the last cue for each left them.
+  claim @rig.is_engine_brake_on
+    == if action is :engine_brake(is_on) { is_on } else { old @rig.is_engine_brake_on }
+  claim @style == if action is :style(style) { style } else { old @style }
+
+  // A cue gives no speed, air or cooling for free.
+  claim identical(@rig, Rig {
+    ..old @rig,
+    gear: @rig.gear,
+    is_engine_brake_on: @rig.is_engine_brake_on,
+  })
 
   match action {
     :shift(gear) if truck.overspeeds(gear, @rig.mph) => @note(:shift_refused(gear))

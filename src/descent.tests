@@ -49,6 +49,21 @@ test "the engine brake spares the drums" {
   expect run.points.all(point => point.rig.drums.all(drum => drum.work == 0.0))
 }
 
+test "the drums take over where the engine brake is switched off" {
+  run = drive(hill(0.4, 6), habit(low, 18, [(0, :engine_brake(true)), (0.2, :engine_brake(false))]))
+  expect run.points.map(point => point.rig.is_engine_brake_on) == [true, true, false, false, false]
+  expect run.points.map(point => point.rig.drums[0].work > 0.0) == [false, false, false, true, true]
+}
+
+test "cues between checked points take effect at their own mile, in their order" {
+  run = drive(
+    hill(0.1, 0),
+    habit(low, 18, [(0.03, :shift(high)), (0.03, :shift(middle)), (0.07, :shift(low))]),
+  )
+  expect run.events.map(event => (event.mile.units, event.incident))
+    == [(3, :shifted(high)), (3, :shifted(middle)), (7, :shifted(low))]
+}
+
 test "a climb that's too steep for the gear ends the run" {
   expect drive(hill(2, -8), habit(high, 40)).ending == :halted
 }
