@@ -64,6 +64,11 @@ test "cues between checked points take effect at their own mile, in their order"
     == [(3, :shifted(high)), (3, :shifted(middle)), (7, :shifted(low))]
 }
 
+// At 33 mph the truck lands exactly on mile 0.22, where dividing by 5,280 falls just short.
+test "a shift isn't reported before its mile" {
+  expect drive(hill(0.3, 0), habit(middle, 33, [(0.22, :shift(high))])).events[0].mile == 0.22
+}
+
 test "a climb that's too steep for the gear ends the run" {
   expect drive(hill(2, -8), habit(high, 40)).ending == :halted
 }

@@ -15,8 +15,12 @@ pub type Road { stretches: List<Stretch> } where stretches.size > 0
 
 pub fn to_feet(miles: Miles) -> F64 { F64(miles) * feet_per_mile }
 
+// The last hundredth of a mile that has been reached. That's judged by `to_feet`, as cues and
+// checked points are, since just rounding the quotient down can fall one short.
 pub fn to_miles(feet: F64) -> Miles {
-  Miles.from_float(feet / feet_per_mile, :down) else panic("a place on the road fits in Miles")
+  nearest = Miles.from_float(feet / feet_per_mile, :half_even)
+    else panic("a place on the road fits in Miles")
+  if to_feet(nearest) <= feet { nearest } else { nearest - 0.01 }
 }
 
 pub fn Road.new(length: Length, grade: Grade) -> Road {

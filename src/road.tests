@@ -10,6 +10,14 @@ test "each stretch has its grade, and the last goes on past the bottom" {
     == [600, 600, 0, -200, -200]
 }
 
+test "a place is given the last hundredth of a mile that it has reached" {
+  for hundredths in 1..=20_000 {
+    mile = Miles.units(hundredths)
+    expect to_miles(to_feet(mile)) == mile and to_miles(to_feet(mile) + 52.7) == mile
+    expect to_miles(to_feet(mile) - 0.001) == mile - 0.01
+  }
+}
+
 test "the top, each tenth of a mile and each stretch's end are checked once" {
   expect dip().checked_miles().map(mile => mile.units) == [0, 10, 20, 25, 30, 40, 42]
   expect Road(0.01, 6).checked_miles().map(mile => mile.units) == [0, 1]
