@@ -12,6 +12,10 @@ pub type Grade = Percent where -30 <= it <= 30
 type Stretch { end: Miles, grade: Grade }
 
 pub type Road { stretches: List<Stretch> } where stretches.size > 0
+  // The stretches are in order from the top, and none is empty.
+  claim every at, stretch in @stretches {
+    stretch.end > 0 and every above in 0..at { @stretches[above].end < stretch.end }
+  }
 
 pub fn to_feet(miles: Miles) -> F64 { F64(miles) * feet_per_mile }
 
@@ -37,13 +41,36 @@ pub fn Road.length(self) -> Miles { @stretches[@stretches.size - 1].end }
 // The last grade goes on past the bottom, so that a late stop gets no help from road that nobody
 // described.
 pub fn Road.grade_at(self, feet: F64) -> Grade {
+  // It's the grade of the stretch that the truck has entered, and hasn't left.
+  claim any at, stretch in @stretches {
+    stretch.grade == result
+      and (at == 0 or to_feet(@stretches[at - 1].end) <= feet)
+      and (at == @stretches.size - 1 or not to_feet(stretch.end) <= feet)
+  }
+
   before_last = @stretches[..@stretches.size - 1]
   @stretches[before_last.partition_point(stretch => to_feet(stretch.end) <= feet)].grade
 }
 
-// The top, every tenth of a mile and the end of every stretch, in order.
 pub fn Road.checked_miles(self) -> List<Miles> {
+  // They're the top, every tenth of a mile and the end of every stretch, and nothing else.
+  claim every mile: Miles {
+    result.has(mile)
+      == (0 <= mile <= @length()
+        and (mile.units % 10 == 0 or any stretch in @stretches { stretch.end == mile }))
+  }
+
+  // They run from the top to the bottom, in order and with no repeats.
+  claim result.size >= 2 and result[0] == 0 and result[result.size - 1] == @length()
+  claim every at, mile in result {
+    every above in 0..at { result[above] < mile }
+  }
+
   var miles = List.filled_by(@length().units / 10 + 1, tenth => Miles.units(tenth * 10))
+  prove every mile: Miles {
+    if 0 <= mile <= @length() and mile.units % 10 == 0 { miles[mile.units / 10] == mile }
+  }
+
   miles.append(@stretches.map(stretch => stretch.end))
   miles.sort()
   miles.dedup()
