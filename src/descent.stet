@@ -31,14 +31,52 @@ spec fn has_overspeed(events: [Event]) -> Bool {
   any event in events { event.incident is :overspeed }
 }
 
+spec fn has_reached(rig: Rig, mile: Miles) -> Bool { not rig.feet < road.to_feet(mile) }
+
+// Whether they're the same, apart from what a cue can change.
+spec fn is_same_state(a: Rig, b: Rig) -> Bool {
+  identical(a, Rig { ..b, gear: a.gear, is_engine_brake_on: a.is_engine_brake_on })
+}
+
+spec fn is_no_later(a: Rig, b: Rig) -> Bool { a.ticks < b.ticks or is_same_state(a, b) }
+
+// Whether `points` are true to the truck at one tick of their run. A point from that tick has the
+// truck as it was, and until the next point's tick, the truck is short of that point's checked
+// mile.
+spec fn are_true_to(points: [Point], checked: [Miles], rig: Rig) -> Bool {
+  points.size <= checked.size and every at, point in points {
+    if rig.ticks == point.rig.ticks {
+      is_same_state(point.rig, rig)
+    } else if rig.ticks < point.rig.ticks and (at == 0 or points[at - 1].rig.ticks <= rig.ticks) {
+      not has_reached(rig, checked[at])
+    }
+  }
+}
+
 pub fn drive(course: Course, habit: Habit) -> Run {
   // A run that reaches the bottom has skipped no checked point.
-  claim if result.ending is :bottom {
-    result.points.map(point => point.mile) == course.road.checked_miles()
+  spec checked = course.road.checked_miles()
+  claim if result.ending is :bottom { result.points.map(point => point.mile) == checked }
+
+  // Nor has one that ends early, whose last point is where it ends.
+  spec last = result.points.size - 1
+  claim 0 <= last < checked.size
+  claim every at, point in result.points {
+    if at < last or result.ending is :bottom {
+      point.mile == checked[at] and has_reached(point.rig, point.mile)
+    } else {
+      point.mile == road.to_miles(point.rig.feet) and early_ending(point.rig) == result.ending
+    }
   }
 
-  // Each stop was tried with the speed, heat and air that the truck had there.
+  // Each stop was tried on the tick that the truck got there, with the speed, heat and air that it
+  // had. The truck goes no further than the last point.
   claim every point in result.points { point.stop == try_stop(course, point.rig) }
+  claim is_same_state(result.points[0].rig, Rig(course.truck, habit.gear, F64(habit.mph)))
+  claim every Trip.step(after, _) returned _ {
+    are_true_to(result.points, checked, after.rig)
+      and is_no_later(after.rig, result.points[last].rig)
+  }
 
   // An overspeed at any tick is recorded, even if it's over by the next checked point.
   claim every Trip.step(after, _) returned _ {
@@ -53,14 +91,48 @@ pub fn drive(course: Course, habit: Habit) -> Run {
   var trip = Trip { rig: Rig(course.truck, habit.gear, F64(habit.mph)), style: :hold(habit.mph) }
   var points = List<Point>()
   miles = course.road.checked_miles()
-  for mile in miles {
+  for next, mile in miles {
+    invariant points.size == next
+    invariant is_same_state(
+      if next == 0 { trip.rig } else { points[0].rig },
+      Rig(course.truck, habit.gear, F64(habit.mph)),
+    )
+    invariant every point in points { is_no_later(point.rig, trip.rig) }
+    invariant if next > 0 {
+      points[next - 1].rig.ticks == trip.rig.ticks
+    } else {
+      Trip.step never called
+    }
+
+    invariant every Trip.step(after, _) returned _ {
+      is_no_later(after.rig, trip.rig) and are_true_to(points, miles, after.rig)
+    }
+
     invariant if habit.uses_only(course.truck.gears) {
       course.truck.gears.has(trip.rig.gear)
         and every point in points { course.truck.gears.has(point.rig.gear) }
     }
 
+    spec setting_off = trip.rig.ticks
     trip.follow_cues(course.truck, habit)
     while trip.rig.feet < road.to_feet(mile) {
+      invariant if next == 0 {
+        is_same_state(trip.rig, Rig(course.truck, habit.gear, F64(habit.mph)))
+      }
+
+      invariant every point in points { is_no_later(point.rig, trip.rig) }
+      invariant every Trip.step(after, _) returned _ {
+        is_no_later(after.rig, trip.rig)
+          and are_true_to(points, miles, after.rig)
+          and (if setting_off <= after.rig.ticks < trip.rig.ticks {
+            not has_reached(after.rig, mile)
+          })
+      }
+
+      invariant if next == 0 {
+        every Trip.step(after, _) returned _ { setting_off < after.rig.ticks }
+      }
+
       trip.step(course)
       if early_ending(trip.rig) is some(ending) {
         points.push(check_point(course, road.to_miles(trip.rig.feet), trip.rig))
@@ -94,6 +166,8 @@ fn Trip.follow_cues(edit self, truck: Truck, habit: Habit) {
     truck.gears.has(@rig.gear)
   }
 
+  claim is_same_state(@rig, old @rig)
+
   // No cue is followed before its mile, and the next one isn't due yet.
   claim every at, cue in habit.cues {
     if old @cues_done <= at < @cues_done { road.to_feet(cue.mile) <= @rig.feet }
@@ -122,11 +196,7 @@ fn Trip.act(edit self, truck: Truck, action: Action) {
   claim @style == if action is :style(style) { style } else { old @style }
 
   // A cue gives no speed, air or cooling for free.
-  claim identical(@rig, Rig {
-    ..old @rig,
-    gear: @rig.gear,
-    is_engine_brake_on: @rig.is_engine_brake_on,
-  })
+  claim is_same_state(@rig, old @rig)
 
   match action {
     :shift(gear) if truck.overspeeds(gear, @rig.mph) => @note(:shift_refused(gear))
@@ -140,7 +210,7 @@ fn Trip.act(edit self, truck: Truck, action: Action) {
 }
 
 fn Trip.step(edit self, course: Course) {
-  claim @rig.gear == old @rig.gear
+  claim @rig.gear == old @rig.gear and @rig.ticks == old @rig.ticks + 1
 
   // No overspeed is missed, forgotten or made up.
   claim has_overspeed(@events)

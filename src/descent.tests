@@ -1,3 +1,4 @@
+import ./road { Grade }
 import ./samples { habit, high, hill, low, middle }
 
 fn Run.incidents(self) -> List<Incident> { @events.map(event => event.incident) }
@@ -15,6 +16,22 @@ test "riding the brakes ends in fade, and then a runaway" {
   run = drive(hill(12, 7), habit(middle, 35))
   expect run.incidents() == [:first_fade("b0"), :overspeed]
   expect run.has_faded() and run.ending == :engine_wrecked
+}
+
+test "a runaway that ends early has been checked at every point on its way" {
+  // On the steeper grade, it ends on the very tick that it reaches mile 0.4.
+  (grade, last_miles): (Grade, List<Int>) = each((7, [40, 45]), (9, [40]))
+  var course = hill(0.25, 4)
+  course.road.extend(2, grade)
+  run = drive(course, habit(middle, 30, [(0, :style(:no_brakes))]))
+  expect run.ending == :engine_wrecked and 60.0 < run.last_point().rig.mph < 60.2
+  expect run.points.map(point => point.mile.units) == [0, 10, 20, 25, 30] + last_miles
+  expect run.points.all(point => 0.0 <= point.rig.feet - road.to_feet(point.mile) < 52.8)
+}
+
+test "a run ends as soon as the truck is below 1 mph" {
+  run = drive(hill(1, 0), habit(low, 10, [(0, :style(:no_brakes))]))
+  expect run.ending == :halted and 0.98 < run.last_point().rig.mph < 1.0
 }
 
 test "a slight overspeed is recorded once, though it's over by the next checked point" {

@@ -48,6 +48,27 @@ test "any lesson gets a report, with one verdict and no broken number" (sample: 
   expect text.words().all(word => word == "-" or not word.starts_with("-"))
 }
 
+test "any run is checked wherever it went, and no more than a tick late" (sample: Sample) {
+  parsed = sample.lesson()
+  run = descent.drive(parsed.course, parsed.habits[0])
+  miles = run.points.map(point => point.mile.units)
+  expect miles.is_sorted()
+
+  var ends: List<Int> = []
+  for (length, _) in sample.stretches { ends.push((ends.last() else 0) + length) }
+  for hundredth in 0..=ends[2] {
+    is_checked = hundredth % 10 == 0 or ends.has(hundredth)
+    if is_checked and F64(hundredth) * 52.8 < run.last_point().rig.feet {
+      expect miles.has(hundredth)
+    }
+  }
+
+  // Even a runaway goes under 27 ft in a tick.
+  for point in run.points[..run.points.size - 1] {
+    expect -0.001 < point.rig.feet - F64(point.mile.units) * 52.8 < 27.0
+  }
+}
+
 // The bound is worked out here from the brakes' best case, with none of the simulation's code.
 test "no gear is recommended if even cold brakes couldn't hold the truck" (sample: Sample) {
   gentlest = sample.stretches.map(((_, grade)) => F64(grade.abs())).min() else panic("has three")
