@@ -110,6 +110,9 @@ fn Rig.step_air(edit self, pedals: Pedals) {
 }
 
 pub fn Rig.step(edit self, course: Course, pedals: Pedals) {
+  claim @ticks == old @ticks + 1
+  claim @gear == old @gear and @is_engine_brake_on == old @is_engine_brake_on
+
   @step_air(pedals)
 
   psi = @air.braking_psi()

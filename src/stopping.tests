@@ -22,6 +22,27 @@ test "speed that's gained before the brakes bite can overspeed the engine" {
   expect stop_from(hill(1, 6), middle, 39.9) is :overspeeding(_)
 }
 
+test "a pedal that's already down, or an engine brake that's on, shortens a stop" {
+  course = hill(1, 6)
+  coasting = Rig(course.truck, middle, 39.8)
+  var pressed = copy coasting
+  pressed.air.apply(20.0, 0.1)
+
+  :overspeeding(plain) = try_stop(course, coasting) else panic("it gains speed in the lag")
+  expect try_stop(course, pressed) is :clean(feet) and feet < plain
+  expect try_stop(course, Rig { ..coasting, is_engine_brake_on: true }) is :clean(feet)
+    and feet < plain
+}
+
+test "a stop isn't clean if a steeper stretch overspeeds the engine long after the brakes bite" {
+  var course = hill(0.01, 0)
+  course.road.extend(0.02, 25)
+  course.road.extend(1, 0)
+  course.truck.brakes.truncate(2)
+  expect stop_from(course, middle, 35.0) is :clean(_)
+  expect stop_from(course, middle, 38.0) is :overspeeding(_)
+}
+
 test "faded drums can't stop the truck" {
   course = hill(1, 6)
   var rig = Rig(course.truck, high, 60.0)
@@ -47,4 +68,14 @@ test "running out of speed on a climb is a stop only if the brakes can hold the 
   mph = each(1.0, 15.0)
   expect stop_from(hill(1, -20), low, mph) is :clean(_)
   expect stop_from(hill(1, -20, stroke: 3), low, mph) == :impossible
+}
+
+test "a stop on a climb needs just the force that's worked out by hand" {
+  // One cold brake gives 4,593 lb at 115 psi, and a 20% climb pulls with 18.9% of the weight.
+  var course = hill(1, -20)
+  course.truck.brakes.truncate(1)
+  course.truck.pounds = 24_100
+  expect stop_from(course, low, 10.0) is :clean(_)
+  course.truck.pounds = 24_400
+  expect stop_from(course, low, 10.0) == :impossible
 }
