@@ -33,6 +33,8 @@ spec fn is_safe(run: Run) -> Bool {
     and every event in run.events { event.incident is not :overspeed }
 }
 
+spec fn is_safe_and_cool(run: Run) -> Bool { is_safe(run) and not descent.has_fade(run.events) }
+
 pub fn advise(course: Course) -> Advice {
   // A recommended gear is a listed one, and is safe.
   claim if result.recommended is some(best) {
@@ -46,6 +48,23 @@ pub fn advise(course: Course) -> Advice {
     }
   }
 
+  // The gear that's offered as having no fade is the highest listed one that's safe and has none.
+  claim if result.highest_without_fade is some(cool) {
+    course.truck.gears.has(cool.gear)
+      and is_safe_and_cool(descent.drive(course, trial_habit(cool.gear)))
+  }
+
+  claim every gear in course.truck.gears {
+    if is_safe_and_cool(descent.drive(course, trial_habit(gear))) {
+      result.highest_without_fade is some(cool) and gear.top_mph <= cool.gear.top_mph
+    }
+  }
+
+  // A recommended gear carries the warning if its drums fade.
+  claim if result.recommended is some(best) {
+    best.has_faded == descent.has_fade(descent.drive(course, trial_habit(best.gear)).events)
+  }
+
   trials = course.truck.gears.map(gear => try_gear(course, gear))
   Advice {
     recommended: highest_workable(trials),
@@ -57,6 +76,7 @@ pub fn advise(course: Course) -> Advice {
 fn try_gear(course: Course, gear: Gear) -> Trial {
   claim result.gear == gear
   claim (result.flaw is none) == is_safe(descent.drive(course, trial_habit(gear)))
+  claim result.has_faded == descent.has_fade(descent.drive(course, trial_habit(gear)).events)
 
   run = descent.drive(course, trial_habit(gear))
   Trial {

@@ -67,6 +67,18 @@ test "a gear isn't recommended if it stalls on a climb before the descent" {
   expect recommended(course) == low
 }
 
+test "a gear's hottest drum and its fade are reported, though the drums cool before the bottom" {
+  var course = hill(5, 7)
+  course.truck.brakes[0].stroke = 3
+  at_the_foot = try_gear(course, high)
+  course.road.extend(10, 0)
+
+  bottom = descent.drive(course, trial_habit(high)).last_point().rig
+  expect bottom.drums.all(drum => drum.degrees < 450.0)
+  expect try_gear(course, high) == at_the_foot
+  expect at_the_foot.has_faded and at_the_foot.hottest_degrees.is_near(612.0, 5.0)
+}
+
 test "a workable gear that fades comes with one that doesn't" {
   advice = advise(hill(10, 7))
   expect advice.recommended is some(best) and best.gear == middle and best.has_faded

@@ -31,6 +31,10 @@ spec fn has_overspeed(events: [Event]) -> Bool {
   any event in events { event.incident is :overspeed }
 }
 
+pub spec fn has_fade(events: [Event]) -> Bool {
+  any event in events { event.incident is :first_fade(_) }
+}
+
 spec fn has_reached(rig: Rig, mile: Miles) -> Bool { not rig.feet < road.to_feet(mile) }
 
 // Whether they're the same, apart from what a cue can change.
@@ -81,6 +85,11 @@ pub fn drive(course: Course, habit: Habit) -> Run {
   // An overspeed at any tick is recorded, even if it's over by the next checked point.
   claim every Trip.step(after, _) returned _ {
     if course.truck.overspeeds(after.rig.gear, after.rig.mph) { has_overspeed(result.events) }
+  }
+
+  // So is a drum that fades.
+  claim every Trip.step(after, _) returned _ {
+    if after.rig.drums.any(drum => drum.degrees > 500.0) { has_fade(result.events) }
   }
 
   // The truck stays in listed gears.
@@ -216,6 +225,9 @@ fn Trip.step(edit self, course: Course) {
   claim has_overspeed(@events)
     == (has_overspeed(old @events) or course.truck.overspeeds(@rig.gear, @rig.mph))
 
+  // Nor is a fade.
+  claim has_fade(@events) == (has_fade(old @events) or @rig.drums.any(drum => drum.degrees > 500.0))
+
   @rig.step(course, @style.pedals(course, @rig))
 
   if @rig.air.is_low() { @note_once(:low_air) }
@@ -241,6 +253,9 @@ pub fn Run.has_faded(self) -> Bool { any_fade(@events) }
 pub fn Run.last_point(self) -> read Point { @points[@points.size - 1] }
 
 pub fn Run.hottest_degrees(self) -> F64 {
+  // No drum is hotter at any checked point.
+  claim every point in @points { not point.rig.hottest_degrees() > result }
+
   @points.map(point => point.rig.hottest_degrees()).max() else panic("a run starts with a point")
 }
 

@@ -48,6 +48,8 @@ pub fn Rig.new(truck: Truck, gear: Gear, mph: F64) -> Rig {
 }
 
 pub fn Rig.hottest_degrees(self) -> F64 {
+  claim every drum in @drums { not drum.degrees > result }
+
   @drums.map(drum => drum.degrees).max() else panic("a truck has a brake")
 }
 
