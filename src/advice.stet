@@ -3,6 +3,7 @@ import ./descent { Run }
 import ./habits { Cue, Habit }
 import ./motion { Course }
 import ./road { Miles }
+import ./stopping { try_stop }
 import ./truck { Gear, Mph }
 
 // Why a gear doesn't work.
@@ -18,7 +19,11 @@ pub data Advice {
 
 // A gear is driven at 90% of its top speed, which leaves room for what the truck gains before its
 // brakes bite.
-pub fn trial_mph(gear: Gear) -> Mph { (gear.top_mph * 9).div(10, :down) }
+pub fn trial_mph(gear: Gear) -> Mph {
+  claim result * 10 <= gear.top_mph * 9 < result * 10 + 1
+
+  (gear.top_mph * 9).div(10, :down)
+}
 
 fn trial_habit(gear: Gear) -> Habit {
   engine_brake = Cue { mile: 0, action: :engine_brake(true) }
@@ -39,6 +44,17 @@ pub fn advise(course: Course) -> Advice {
   // A recommended gear is a listed one, and is safe.
   claim if result.recommended is some(best) {
     course.truck.gears.has(best.gear) and is_safe(descent.drive(course, trial_habit(best.gear)))
+  }
+
+  // Its trial starts at the printed speed, keeps that gear, and stops cleanly at each checked
+  // point.
+  claim if result.recommended is some(best) {
+    points = descent.drive(course, trial_habit(best.gear)).points
+    points.map(point => point.mile) == course.road.checked_miles()
+      and identical(points[0].rig.mph, F64(trial_mph(best.gear)))
+      and every point in points {
+        point.rig.gear == best.gear and try_stop(course, point.rig) is :clean(_)
+      }
   }
 
   // If any listed gear is safe, then it or a higher one is recommended.

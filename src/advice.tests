@@ -19,6 +19,18 @@ test "the highest gear is the fastest, however they're listed" {
   expect recommended(course) == high
 }
 
+test "a gear is tried at 90% of its top speed, with the engine brake on" {
+  points = descent.drive(hill(0.3, 6), trial_habit(Gear { name: "odd", top_mph: 40.5 })).points
+  expect points.all(point => point.rig.is_engine_brake_on and point.rig.mph.is_near(36.4, 0.001))
+}
+
+test "of two gears with one top speed, the first listed is recommended" {
+  var course = hill(0.2, 3)
+  twin = Gear { ..high, name: "twin" }
+  course.truck.gears = [low, twin, high]
+  expect recommended(course) == twin
+}
+
 test "a gear that the engine holds isn't recommended if the brakes can't stop the truck" {
   advice = advise(hill(0.3, 6, stroke: 3))
   expect advice.recommended is none and advice.highest_without_fade is none

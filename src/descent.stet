@@ -92,9 +92,15 @@ pub fn drive(course: Course, habit: Habit) -> Run {
     if after.rig.drums.any(drum => drum.degrees > 500.0) { has_fade(result.events) }
   }
 
-  // The truck stays in listed gears.
+  // The truck stays in listed gears, at the points and between them.
   claim if habit.uses_only(course.truck.gears) {
     every point in result.points { course.truck.gears.has(point.rig.gear) }
+      and every Trip.step(after, _) returned _ { course.truck.gears.has(after.rig.gear) }
+  }
+
+  // A driver who never shifts stays in the starting gear.
+  claim if habit.never_shifts() {
+    every point in result.points { point.rig.gear == habit.gear }
   }
 
   var trip = Trip { rig: Rig(course.truck, habit.gear, F64(habit.mph)), style: :hold(habit.mph) }
@@ -120,6 +126,10 @@ pub fn drive(course: Course, habit: Habit) -> Run {
     invariant if habit.uses_only(course.truck.gears) {
       course.truck.gears.has(trip.rig.gear)
         and every point in points { course.truck.gears.has(point.rig.gear) }
+    }
+
+    invariant if habit.never_shifts() {
+      trip.rig.gear == habit.gear and every point in points { point.rig.gear == habit.gear }
     }
 
     spec setting_off = trip.rig.ticks
@@ -175,6 +185,7 @@ fn Trip.follow_cues(edit self, truck: Truck, habit: Habit) {
     truck.gears.has(@rig.gear)
   }
 
+  claim if habit.never_shifts() { @rig.gear == old @rig.gear }
   claim is_same_state(@rig, old @rig)
 
   // No cue is followed before its mile, and the next one isn't due yet.

@@ -29,6 +29,10 @@ pub spec fn Habit.uses_only(self, gears: [Gear]) -> Bool {
   }
 }
 
+pub spec fn Habit.never_shifts(self) -> Bool {
+  every cue in @cues { cue.action is not :shift(_) }
+}
+
 pub fn Style.pedals(self, course: Course, rig: Rig) -> Pedals {
   is_pressed = rig.air.applied_psi > 0.0
   match self {
