@@ -45,12 +45,16 @@ fn falling(value: F64, start: F64, end: F64) -> F64 {
   ((end - value) / (end - start)).clamp(0.0, 1.0)
 }
 
-// The force that each psi adds, once the shoes touch.
-fn Drum.grip(self) -> F64 {
-  push = falling(@hot_stroke(), adjustment_limit_inches, out_of_stroke_inches)
-  unfaded = falling(@degrees, fade_degrees, fully_faded_degrees)
-  pounds_per_psi * push * (faded_friction + (1.0 - faded_friction) * unfaded)
+fn Drum.push(self) -> F64 {
+  falling(@hot_stroke(), adjustment_limit_inches, out_of_stroke_inches)
 }
+
+fn Drum.friction(self) -> F64 {
+  faded_friction + (1.0 - faded_friction) * falling(@degrees, fade_degrees, fully_faded_degrees)
+}
+
+// The force that each psi adds, once the shoes touch.
+fn Drum.grip(self) -> F64 { pounds_per_psi * @push() * @friction() }
 
 pub fn Drum.force(self, psi: F64) -> F64 { max(psi - @contact_psi(), 0.0) * @grip() }
 
@@ -77,4 +81,42 @@ pub fn psi_for(drums: [Drum], force: F64, max_psi: F64) -> F64 {
   }
 
   psi
+}
+
+// A hotter or slacker brake never grips better, and no brake ever pushes the truck along.
+pub proof fn worse_never_grips_better(better: Drum, worse: Drum, psi: F64) {
+  require better.stroke <= worse.stroke
+  require 0.0 <= better.degrees <= worse.degrees <= 1e6, 0.0 <= psi <= 125.0
+
+  claim 0.0 <= worse.force(psi) <= better.force(psi)
+
+  (short, long) = (better.hot_stroke(), worse.hot_stroke())
+  prove 0.5 <= F64(better.stroke) <= F64(worse.stroke) <= 4.0
+  prove 0.0 <= short <= long <= 2000.0
+
+  falling_never_rises(short, long, adjustment_limit_inches, out_of_stroke_inches)
+  falling_never_rises(better.degrees, worse.degrees, fade_degrees, fully_faded_degrees)
+  (weak, strong) = (pounds_per_psi * worse.push(), pounds_per_psi * better.push())
+  prove 0.0 <= weak <= strong <= 43.0
+  prove 0.0 <= worse.friction() <= better.friction() <= 1.01
+  product_grows(weak, strong, worse.friction(), better.friction())
+  prove 0.0 <= worse.grip() <= better.grip() <= 44.0
+
+  prove 0.0 <= better.contact_psi() <= worse.contact_psi() <= 7000.0
+  (light, firm) = (max(psi - worse.contact_psi(), 0.0), max(psi - better.contact_psi(), 0.0))
+  product_grows(light, firm, worse.grip(), better.grip())
+}
+
+proof fn falling_never_rises(a: F64, b: F64, start: F64, end: F64) {
+  require 0.0 <= a <= b <= 1e6, 0.0 <= start <= 1000.0, 0.0 <= end <= 1000.0, end - start >= 0.5
+
+  claim 0.0 <= falling(b, start, end) <= falling(a, start, end) <= 1.0
+}
+
+proof fn product_grows(a: F64, more_a: F64, b: F64, more_b: F64) {
+  require 0.0 <= a <= more_a <= 1000.0, 0.0 <= b <= more_b <= 1000.0
+
+  claim 0.0 <= a * b <= more_a * more_b
+
+  prove a * b <= more_a * b
 }
