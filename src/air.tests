@@ -35,6 +35,10 @@ test "the warning comes before the spring brakes, which stay on" {
   expect not after_presses(13).is_low()
   expect after_presses(14).is_low() and not after_presses(14).are_springs_on
 
+  // Each press takes 5 psi, until the tanks have too little for a whole one.
+  expect after_presses(19).tank_psi > 31.0 and not after_presses(19).are_springs_on
+  expect after_presses(20).tank_psi > 28.0 and after_presses(20).are_springs_on
+
   var air = after_presses(21)
   air.pump(1.0, 600.0)
   air.apply(0.0, 0.125)

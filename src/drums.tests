@@ -28,6 +28,22 @@ test "a hot drum passes its work to the others" {
   expect cool.force(psi_for([cool, hot], 1000.0, 100.0)) > 750.0
 }
 
+test "whatever work a drum drops as it heats, the others take up" (
+  brakes: [(Stroke, Degrees); 3],
+  hotter_by: u8,
+  pounds: u16,
+) {
+  before = brakes[..].map(((stroke, degrees)) => drum_at(stroke, degrees))
+  var after = copy before
+  after[0].degrees += F64(hotter_by)
+
+  needed = min(F64(pounds), total_force(after, 100.0))
+  (old_psi, new_psi) = (psi_for(before, needed, 100.0), psi_for(after, needed, 100.0))
+  dropped = before[0].force(old_psi) - after[0].force(new_psi)
+  taken_up = total_force(after[1..], new_psi) - total_force(before[1..], old_psi)
+  expect dropped > -0.01 and taken_up.is_near(dropped, 0.01)
+}
+
 test "the pressure gives the force that's asked for, or all that there is" (
   brakes: List<(Stroke, Degrees)>,
   pounds: u16,

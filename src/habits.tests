@@ -46,6 +46,12 @@ test "the compressor keeps up with snubbing" {
   expect rigs.any(rig => rig.air.tank_psi < 100.0) and rigs.all(rig => rig.air.tank_psi > 95.0)
 }
 
+test "fanning jabs for half of each second, and only while the truck is too fast" {
+  jab = [40.0, 40.0, 40.0, 40.0, 40.0, 0.0, 0.0, 0.0, 0.0, 0.0]
+  expect trace_of(hill(9, 6), :fan(20), 2).map(rig => rig.air.applied_psi) == jab[..] + jab
+  expect trace_of(hill(9, 0), :fan(36), 1).all(rig => rig.air.applied_psi == 0.0)
+}
+
 test "fanning drains the tanks until the spring brakes stop the truck" {
   end = end_of(hill(9, 6), :fan(35), 120)
   expect end.air.are_springs_on and end.mph == 0.0

@@ -1,5 +1,7 @@
 import ./drums { Stroke }
+import ./habits { PedalPsi }
 import ./samples { high, hill, low, middle }
+import ./truck { Brake, Pounds }
 
 fn after(course: Course, take rig: Rig, pedals: Pedals, seconds: Int) -> Rig {
   for _ in 0..seconds * 10 { rig.step(course, pedals) }
@@ -53,6 +55,51 @@ test "the drums take the energy that the truck loses, apart from its drag" {
   slowed = weight / 32.174 / 2.0 * (88.0 * 88.0 - (rig.mph * 22.0 / 15.0).powi(2))
   lost = slowed + weight * angle.sin() * rig.feet - dragged
   expect (rig.drums.sum(drum => drum.work) / lost).is_near(1.0, 0.001)
+}
+
+type Pedal = brake(PedalPsi) | coast
+
+// Each tick is checked against the laws of motion, with the figures written out afresh.
+test "on any grade and pedal, the drums take just the energy that the brakes remove" (
+  grade: Grade,
+  pounds: Pounds,
+  strokes: [Stroke; 3],
+  pedals: [Pedal; 4],
+  is_engine_brake_on: Bool,
+  are_springs_on: Bool,
+) {
+  var course = hill(9, grade)
+  course.truck.pounds = pounds
+  course.truck.brakes = List.filled_by(3, at => Brake { name: "{at}", stroke: strokes[at] })
+  var rig = Rig { ..Rig(course.truck, high, 65.0), is_engine_brake_on }
+  while are_springs_on and not rig.air.are_springs_on {
+    rig.air.apply(125.0, 1.0)
+    rig.air.apply(0.0, 1.0)
+  }
+
+  weight = F64(pounds)
+  angle = (F64(grade) / 100.0).atan()
+  engine_hp = if is_engine_brake_on { 340.0 } else { 40.0 }
+  for tick in 0..20 {
+    before = copy rig
+    rig.step(course, if pedals[tick / 5] is :brake(psi) { :brake(F64(psi)) } else { :neither })
+
+    feet = rig.feet - before.feet
+    drag = 0.007 * weight * angle.cos()
+      + 0.16 * before.mph.powi(2)
+      + engine_hp * 375.0 * rig.mph / 4900.0
+    slowed = weight / 32.174 / 2.0 * (before.mph.powi(2) - rig.mph.powi(2)) * (22.0 / 15.0).powi(2)
+    taken = rig.drums.sum(drum => drum.work) - before.drums.sum(drum => drum.work)
+    expect taken.is_near(slowed + (weight * angle.sin() - drag) * feet, 0.01)
+
+    // What a drum takes becomes heat, apart from what the air carries away.
+    for at, drum in rig.drums {
+      earlier = before.drums[at]
+      shed = (5.5 + 0.11 * rig.mph) * (earlier.degrees - 70.0) / 10.0
+      stored = (drum.degrees - earlier.degrees) * 15_000.0
+      expect drum.work >= earlier.work and (drum.work - earlier.work).is_near(stored + shed, 0.01)
+    }
+  }
 }
 
 test "a light truck can't brake harder than its tires grip" {
