@@ -20,6 +20,39 @@ test "a brake that's out of stroke leaves all the work to the other" {
   expect account_of(course, habit(middle, 30)).contains("\n1.00  100%  0%\n")
 }
 
+test "each row has the grade ahead, and the shares of only its own mile's braking" {
+  var course = hill(1, 6)
+  course.road.extend(1, 0)
+  course.road.extend(0.5, -1.5)
+  course.truck.pounds = 16_000
+  course.truck.brakes.truncate(2)
+  text = account_of(course, habit(middle, 30))
+  expect ["0.00  6% down", "1.00    level", "2.00  1.5% up"].all(row => text.contains(row))
+  expect text.contains("\n1.00  50%  50%\n2.00    -    -\n2.50    -    -\n")
+}
+
+test "a run that loses its air says so, in order" {
+  text = account_of(hill(5, 6), habit(high, 35, [(0, :shift(middle)), (0, :style(:fan(35)))]))
+  expect text.lines().filter_map(line => line.strip_prefix("At mile ")?.cut(' ').1) == [
+    "the driver shifts to gear middle at 35 mph.",
+    "the low air warning sounds.",
+    "the air runs so low that the spring brakes come on.",
+    "the truck slows to a halt, and the run ends.",
+  ]
+}
+
+test "every part of the road with no stop is listed, and the last point is before the first" {
+  course = hill(0.5, 3)
+  var run = descent.drive(course, habit(middle, 30))
+  run.points[1].stop = :overspeeding(990)
+  for at in [2, 4, 5] { run.points[at].stop = :impossible }
+  expect last_chance(run) == """
+    No stop is possible at mile 0.2, or from mile 0.4 to mile 0.5.
+    Last point where it could still stop: mile 0.1, in 990 ft, overspeeding.
+
+    """
+}
+
 test "a run with a stop everywhere has its last point at the bottom" {
   text = account_of(hill(0.5, 3), habit(middle, 30, [(0.2, :shift(low))]))
   expect text.contains("At mile 0.2, gear low won't go in: 30 mph would take 3000 rpm.\n")

@@ -48,6 +48,11 @@ test "a lesson that can't be used gets a message, an exit code and no output" wi
       stderr: "downgrade: line 2: expected something like 'weight 80,000 lb'\n",
     }
 
+    expect run_command("-", input: small_truck) == CommandResult {
+      exit_code: 1,
+      stderr: "downgrade: the lesson needs a line like 'road 5 miles 6% down', before any habit\n",
+    }
+
     write_file("binary", [0xFF, 0xFE])
     expect run_command("binary") == CommandResult {
       exit_code: 1,

@@ -1,8 +1,10 @@
 // These tests take whole lessons from their text to their report.
 import ./drums { Stroke }
 import ./habits { PedalPsi }
+import ./lines
 import ./road { Grade }
-import ./truck { Horsepower, Mph, Pounds, TopMph }
+import ./script
+import ./truck { Gear, Horsepower, Mph, Pounds, Speed, TopMph }
 
 type Hundredths = Int where 1 <= it <= 9
 type Move = hold(Mph) | snub(TopMph) | fan(Mph) | drag(PedalPsi) | coast | retard | shift
@@ -46,6 +48,59 @@ test "any lesson gets a report, with one verdict and no broken number" (sample: 
   expect text.contains("Highest workable gear") != text.contains("No gear is recommended")
   expect not text.contains("NaN") and not text.contains("inf")
   expect text.words().all(word => word == "-" or not word.starts_with("-"))
+}
+
+// Whether the printed account is of a truck that got down, always able to stop, with no overspeed.
+fn reads_as_safe(course: Course, gear_name: Str, mph: Str) -> Bool {
+  text = "habit Student\nstart in gear {gear_name} at {mph} mph\nengine brake on"
+  student = script.parse_habits(course, lines.split(text))[0]
+  run = descent.drive(course, student)
+  story = account.render(course, student.name, run)
+  story.contains("reaches the bottom")
+    and story.contains("A stop is possible at every checked point")
+    and not story.contains("over its limit")
+    and not run.points.any(point => point.stop is :overspeeding(_))
+}
+
+test "a student who copies the printed advice is safe, and isn't in any higher gear" (
+  sample: Sample,
+) {
+  course = sample.lesson().course
+  var advised_top: Speed = 0
+  if render(Lesson { course, habits: [] }).cut_text("Highest workable gear: ").1 is some(rest) {
+    [name, "at", mph, "mph.", ..] = rest.words().list() else panic("it gives a gear and a speed")
+    expect reads_as_safe(course, name.trim_suffix(","), mph)
+    advised_top = sample.gears[name.trim_suffix(",").to_int() else panic("gears are numbered")]
+  }
+
+  for at, top in sample.gears {
+    if top > advised_top {
+      expect not reads_as_safe(course, "{at}", Speed.units(top.units * 9 / 10).text())
+    }
+  }
+}
+
+test "each gear's row says why it does or doesn't work" {
+  gear = Gear { name: "3", top_mph: 20 }
+  works = Trial { gear, flaw: none, has_faded: false, hottest_degrees: 400.0 }
+  fades = Trial { ..works, has_faded: true, hottest_degrees: 612.4 }
+  flaws: List<Flaw> = [:no_stop(1), :stop_overspeeds(2), :overspeeds(3.5), :unfinished(0.04)]
+  trials = [works, fades][..] + flaws.map(flaw => Trial { ..fades, flaw })
+  expect gear_choice(Advice { trials, recommended: fades, highest_without_fade: none })
+    .ends_with("""
+      gear   mph  hottest F  result
+         3  18.0        400  works
+         3  18.0        612  works, but the drums fade
+         3  18.0        612  can't stop at mile 1
+         3  18.0        612  a stop at mile 2 overspeeds the engine
+         3  18.0        612  overspeeds the engine at mile 3.5
+         3  18.0        612  doesn't get past mile 0.04
+
+      Highest workable gear: 3, at 18.0 mph.
+      Its drums fade, which leaves less for an emergency. No listed gear works without
+      fade.
+
+      """)
 }
 
 test "any run is checked wherever it went, and no more than a tick late" (sample: Sample) {
@@ -103,6 +158,9 @@ test "the sample's runaway is told as README.md shows it" {
   parsed = lesson.parse(long_grade.utf8_lossy())
   text = account.render(parsed.course, "Rides", descent.drive(parsed.course, parsed.habits[1]))
   expect text.contains(" 5.00  7% down     9   45  1549         32      122      633 ft\n")
+  expect text.contains(" 3.00    482    482   *511   *511    482   467   441   441   264  186\n")
+  expect text.contains("At mile 2.92, drum 2L is the first to fade.\n")
+  expect text.contains("At mile 6.9, the engine goes over its limit, at 61 mph.\n")
   expect text.contains("No stop is possible from mile 5.3 to mile 10.\n")
   expect text.ends_with("Last point where it could still stop: mile 5.2, in 853 ft.\n")
 }
