@@ -1,6 +1,6 @@
 import ./drums { Stroke }
 import ./habits { PedalPsi }
-import ./samples { high, hill, low, middle }
+import ./samples { high, hill, low, middle, out_of_air }
 import ./truck { Brake, Pounds }
 
 fn after(course: Course, take rig: Rig, pedals: Pedals, seconds: Int) -> Rig {
@@ -72,10 +72,7 @@ test "on any grade and pedal, the drums take just the energy that the brakes rem
   course.truck.pounds = pounds
   course.truck.brakes = List.filled_by(3, at => Brake { name: "{at}", stroke: strokes[at] })
   var rig = Rig { ..Rig(course.truck, high, 65.0), is_engine_brake_on }
-  while are_springs_on and not rig.air.are_springs_on {
-    rig.air.apply(125.0, 1.0)
-    rig.air.apply(0.0, 1.0)
-  }
+  if are_springs_on { rig = out_of_air(rig) }
 
   weight = F64(pounds)
   angle = (F64(grade) / 100.0).atan()
@@ -135,4 +132,10 @@ test "the throttle holds a speed, but not past the engine's limit or its power" 
   expect after(level, start, :throttle(30.0), 60).mph == 30.0
   expect after(level, start, :throttle(60.0), 60).mph == 40.0
   expect after(hill(1, -10), start, :throttle(30.0), 60).mph == 0.0
+}
+
+test "the throttle isn't used against the spring brakes" {
+  course = hill(1, 0)
+  start = out_of_air(Rig(course.truck, low, 15.0))
+  expect after(course, start, :throttle(15.0), 1).mph == after(course, start, :neither, 1).mph
 }

@@ -3,6 +3,7 @@ import ./drums { Stroke }
 import ./habits { PedalPsi }
 import ./lines
 import ./road { Grade }
+import ./samples { hill }
 import ./script
 import ./truck { Gear, Horsepower, Mph, Pounds, Speed, TopMph }
 
@@ -131,6 +132,12 @@ test "no gear is recommended if even cold brakes couldn't hold the truck" (sampl
   pull = F64(sample.pounds) * (angle.sin() - 0.007 * angle.cos())
   best_force = 42.0 * 125.0 * F64(sample.strokes.count(stroke => stroke < 2.75))
   expect pull <= best_force or advice.advise(sample.lesson().course).recommended is none
+}
+
+test "a brake is out of adjustment only past 2 in" {
+  var course = hill(1, 6, stroke: 2)
+  course.truck.brakes[3].stroke = 2.001
+  expect introduction(course).ends_with(" stroke: b3.\n")
 }
 
 const long_grade: [u8] = embed "../lessons/long-grade.txt"

@@ -1,7 +1,7 @@
 // Trucks and roads that the tests share.
 import ./drums { Stroke }
 import ./habits { Action, Cue, Habit }
-import ./motion { Course }
+import ./motion { Course, Rig }
 import ./road { Grade, Length, Miles, Road }
 import ./truck { Brake, Gear, Mph, Truck }
 
@@ -26,4 +26,14 @@ pub fn hill(miles: Length, grade: Grade, stroke: Stroke = 1.5) -> Course {
 
 pub fn habit(gear: Gear, mph: Mph, cues: [(Miles, Action)] = []) -> Habit {
   Habit { name: "sample", gear, mph, cues: cues.map(((mile, action)) => Cue { mile, action }) }
+}
+
+// The same truck, with under 10 psi left and its spring brakes on.
+pub fn out_of_air(take rig: Rig) -> Rig {
+  for _ in 0..4 {
+    rig.air.apply(125.0, 1.0)
+    rig.air.apply(0.0, 1.0)
+  }
+
+  rig
 }

@@ -39,11 +39,12 @@ test "reads every kind of cue" {
 }
 
 test complaint {
-  "habit"                                => "line 1: a habit needs a name"
-  "habit A\nhabit B"                     => "line 1: a habit needs a line like '{start_example}'"
-  "habit A\nhold 9 mph"                  => "line 2: expected something like '{start_example}'"
-  "habit A\nstart in gear 4 at 9 mph"    => "line 2: gear 4 isn't one of the listed gears"
-  "habit A\nstart in gear low at 21 mph" => "line 2: gear low only goes up to 20 mph"
+  "habit"                                  => "line 1: a habit needs a name"
+  "habit A\nhabit B"                       => "line 1: a habit needs a line like '{start_example}'"
+  "habit A\nhold 9 mph"                    => "line 2: expected something like '{start_example}'"
+  "habit A\nstart in gear 4 at 9 mph"      => "line 2: gear 4 isn't one of the listed gears"
+  "habit A\nstart in gear low at 21 mph"   => "line 2: gear low only goes up to 20 mph"
+  "habit A\nstart in gear low at 20.1 mph" => "line 2: gear low only goes up to 20 mph"
 }
 
 test cue_complaint {

@@ -1,4 +1,4 @@
-import ./samples { high, hill, low, middle }
+import ./samples { high, hill, low, middle, out_of_air }
 import ./truck { Gear }
 
 fn stop_from(course: Course, gear: Gear, mph: F64) -> Stop {
@@ -78,4 +78,17 @@ test "a stop on a climb needs just the force that's worked out by hand" {
   expect stop_from(course, low, 10.0) is :clean(_)
   course.truck.pounds = 24_400
   expect stop_from(course, low, 10.0) == :impossible
+}
+
+test "the brakes have to hold the truck where it comes to rest, and not where it began" {
+  var course = hill(0.01, 0)
+  course.road.extend(1, -20)
+  course.truck.brakes.truncate(1)
+  expect stop_from(course, low, 5.0) is :clean(_)
+  expect stop_from(course, high, 30.0) == :impossible
+}
+
+test "the spring brakes stop and hold a truck that's out of air" {
+  course = hill(1, 10)
+  expect try_stop(course, out_of_air(Rig(course.truck, high, 20.0))) is :clean(_)
 }
