@@ -117,6 +117,4 @@ proof fn product_grows(a: F64, more_a: F64, b: F64, more_b: F64) {
   require 0.0 <= a <= more_a <= 1000.0, 0.0 <= b <= more_b <= 1000.0
 
   claim 0.0 <= a * b <= more_a * more_b
-
-  prove a * b <= more_a * b
 }

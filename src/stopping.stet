@@ -62,7 +62,6 @@ pub fn try_stop(course: Course, start: Rig) -> Stop {
   var rig = copy start
   var has_overspeeded = course.truck.overspeeds(start.gear, start.mph)
   for tick in 0..max_ticks {
-    invariant rig.ticks == start.ticks + tick and rig.gear == start.gear
     invariant has_overspeeded
       == (course.truck.overspeeds(start.gear, start.mph)
         or any Rig.step(after, _, _) returned _ { course.truck.overspeeds(start.gear, after.mph) })
@@ -84,11 +83,6 @@ pub fn try_stop(course: Course, start: Rig) -> Stop {
 fn feet_within(room: Room, distance: F64) -> Int? {
   claim if result is some(feet) { 0 <= feet <= room and distance <= F64(feet) }
   claim if fits_easily(distance, room) { result is not none }
-
-  spec whole = distance.ceil().to_int_clamped(0, 6000)
-  prove if fits_easily(distance, room) { F64(whole) == distance.ceil() and whole <= room } by {
-    prove 0.0 <= distance.ceil() <= F64(room) + 0.9995
-  }
 
   distance.ceil().to_int(0, room)
 }
