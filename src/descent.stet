@@ -92,6 +92,9 @@ pub fn drive(course: Course, habit: Habit) -> Run {
     if after.rig.drums.any(drum => drum.degrees > 500.0) { has_fade(result.events) }
   }
 
+  // The truck moves only by those ticks, apart from the trial stops.
+  claim never uses Rig.step except [Trip.step, try_stop]
+
   // The truck stays in listed gears, at the points and between them.
   claim if habit.uses_only(course.truck.gears) {
     every point in result.points { course.truck.gears.has(point.rig.gear) }
