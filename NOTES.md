@@ -18,13 +18,17 @@
 
 ## Other rules
 - The checked points are the top, every tenth of a mile and the end of every stretch.
+- The truck moves a tenth of a second at a time, so a stop is tried up to that much past its point.
+- The engine is judged in whole rpm, so less than half an rpm over its limit isn't an overspeed.
 - A trial stop is full pedal in the current gear, with the engine brake as it was. For the first half second the brakes press as they did before, which at the top is not at all.
 - A stop doesn't count if it takes over five minutes, or if the brakes then can't hold the truck on the grade.
 - A stop near the bottom is tried as if the last grade went on.
 - A stop that overspeeds the engine rules a gear out, but still counts for a habit's last point, and is marked there.
 - A gear is also ruled out if its engine overspeeds between checked points, or if it doesn't reach the bottom.
-- The highest gear is the one with the highest top speed, whatever its name or its place in the list.
-- A run ends early if the truck falls below 1 mph, or if its engine passes one and a half times its limit and is wrecked.
+- The highest gear is the one with the highest top speed, whatever its name or its place in the list. Of two with the same top speed, the first listed is recommended.
+- A run ends early if the truck falls below 1 mph, or if its engine passes one and a half times its limit and is wrecked. A stop is tried there too.
+- The mile of an event, or of an early end, is rounded down to a hundredth. So an early end can share its mile with the point before it.
+- A gear's "hottest F" is its hottest drum at any checked point. Fade is watched for between them too.
 - A driver who holds, snubs or fans eases the engine brake, and then uses up to 450 hp of throttle, to keep from falling below the scripted speed. The engine never lugs or stalls.
 - The outside air is at 70 F, and drums start at 150 F. They fade from 500 F, down to a tenth of their grip at 950 F. Heat also adds 0.1 in of stroke for each 100 F, and a brake weakens from 2 in of stroke to nothing at 2.75 in.
 - The tanks start at 125 psi, and the compressor cuts in below 100. The warning sounds below 60. Below 30 the spring brakes come on at every drum, and stay on.
