@@ -68,3 +68,7 @@ test "a number that's out of range is refused" {
   )
   expect complaint(setup.replace(good, bad)).contains(" must be a ")
 }
+
+test "a comment doesn't swallow the road that follows an odd line break" {
+  expect after_setup("# The long part.\u{2028}road 9 miles 8% down") != "accepted"
+}
