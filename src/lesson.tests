@@ -72,3 +72,20 @@ test "a number that's out of range is refused" {
 test "a comment doesn't swallow the road that follows an odd line break" {
   expect after_setup("# The long part.\u{2028}road 9 miles 8% down") != "accepted"
 }
+
+// These are all the characters at which Unicode says that a line has to end.
+test "however a line ends, the lesson is read in full or refused at that line" {
+  ending = each("\n", "\r\n", "\r", "\u{B}", "\u{C}", "\u{85}", "\u{2028}", "\u{2029}")
+  comment = each("", "#", " # Why. ")
+  whole = "{setup}\nhabit A\nstart in gear 5 at 9 mph\nno brakes\nhabit B\nstart in gear 7 at 9 mph"
+  rows = whole.lines()
+  for at in 1..rows.size {
+    text = rows[..at].join("\n") + comment + ending + rows[at..].join("\n")
+    parsed = parse(text) catch mistake {
+      expect mistake.line == at and not ending.ends_with("\n")
+      continue
+    }
+
+    expect parsed == parse(whole)
+  }
+}
