@@ -34,3 +34,4 @@
 - The tanks start at 125 psi, and the compressor cuts in below 100. The warning sounds below 60. Below 30 the spring brakes come on at every drum, and stay on.
 - A number outside these ranges is refused: 0.01 to 100 miles for one stretch, grades up to 30%, 5,000 to 500,000 lb, 1,000 to 10,000 rpm, 0 to 2,000 hp, 3 to 120 mph for a gear and 2 to 120 for a habit, 0.5 to 4 in of stroke, 1 to 125 psi, and 50 to 5,280 ft to stop.
 - A habit's lines have to be in the order of their miles, and on the road. It can't start above its gear's top speed.
+- Lines end with LF or CR LF. A lesson is refused if another kind of line break, such as a word processor's soft break, comes inside a line or its comment.

@@ -70,7 +70,12 @@ test "a number that's out of range is refused" {
 }
 
 test "a comment doesn't swallow the road that follows an odd line break" {
-  expect after_setup("# The long part.\u{2028}road 9 miles 8% down") != "accepted"
+  expect after_setup("# The long part.\u{2028}road 9 miles 8% down")
+    == "10: there's an unusual line break in this line, so retype it with Enter"
+}
+
+test "a page break, or a stray CR at the end of a line, hides nothing and is accepted" {
+  expect after_setup(each("\u{C}", "\u{C}# Page 2", "# Why.\r\r\n")) == "accepted"
 }
 
 // These are all the characters at which Unicode says that a line has to end.

@@ -16,6 +16,11 @@ pub fn split(text: Str) -> List<Line> {
   for index, whole in text.trim_prefix("\u{FEFF}").lines() {
     line = Line { number: index + 1, words: whole.cut('#').0.words().list() }
 
+    // An editor may show this as two lines, and a comment on the first would swallow the second.
+    if whole.trim().chars.any(is_odd_line_break) {
+      fail line.mistake("there's an unusual line break in this line, so retype it with Enter")
+    }
+
     // Names are printed as they're written.
     if line.words.any(word => word.chars.any(char => char.is_unsafe_to_print())) {
       fail line.mistake("there's a control character in this line")
@@ -25,6 +30,10 @@ pub fn split(text: Str) -> List<Line> {
   }
 
   lines
+}
+
+fn is_odd_line_break(char: Char) -> Bool {
+  char is '\r' | '\u{B}' | '\u{C}' | '\u{85}' | '\u{2028}' | '\u{2029}'
 }
 
 pub fn Line.mistake(self, message: Str) -> Mistake { Mistake { line: @number, message } }
