@@ -29,6 +29,17 @@ test "a runaway that ends early has been checked at every point on its way" {
   expect run.points.all(point => 0.0 <= point.rig.feet - road.to_feet(point.mile) < 52.8)
 }
 
+test "the last point to stop doesn't rely on the brake of an engine that's wrecked" {
+  var course = hill(2, 14, stroke: 2.4)
+  course.truck.engine_brake_hp = 450
+  course.truck.gears = [Gear { name: "7", top_mph: 33 }]
+  cues: List<(Miles, Action)> = [(0, :engine_brake(true)), (0, :style(:no_brakes))]
+  run = drive(course, habit(course.truck.gears[0], 30, cues))
+  expect run.ending == :engine_wrecked and run.last_point().mile == 0.25
+  expect run.last_point().stop == :impossible
+  expect run.last_chance() is some(at) and run.points[at].mile == 0.2
+}
+
 test "a run ends as soon as the truck is below 1 mph" {
   run = drive(hill(1, 0), habit(low, 10, [(0, :style(:no_brakes))]))
   expect run.ending == :halted and 0.98 < run.last_point().rig.mph < 1.0
