@@ -1,7 +1,7 @@
 import ./drums { Stroke }
 import ./habits { PedalPsi }
 import ./samples { high, hill, low, middle, out_of_air }
-import ./truck { Brake, Pounds }
+import ./truck { Brake, Horsepower, Pounds, TopMph }
 
 fn after(course: Course, take rig: Rig, pedals: Pedals, seconds: Int) -> Rig {
   for _ in 0..seconds * 10 { rig.step(course, pedals) }
@@ -96,6 +96,35 @@ test "on any grade and pedal, the drums take just the energy that the brakes rem
       stored = (drum.degrees - earlier.degrees) * 15_000.0
       expect drum.work >= earlier.work and (drum.work - earlier.work).is_near(stored + shed, 0.01)
     }
+  }
+}
+
+// The truck's speed and air are worked out with no engine at all.
+test "a wrecked engine never holds back, drives or pumps, even once the truck has slowed" (
+  top_mph: TopMph,
+  engine_brake_hp: Horsepower,
+  is_engine_brake_on: Bool,
+  pedals: [Pedal; 4],
+) {
+  var course = hill(9, 6)
+  course.truck.engine_brake_hp = engine_brake_hp
+  var rig = Rig(course.truck, Gear { name: "any", top_mph }, 1.6 * F64(top_mph))
+  rig.air.apply(45.0, 1.0)
+  rig.step(course, :neither)
+  rig.is_engine_brake_on = is_engine_brake_on
+
+  angle = (0.06).atan()
+  for tick in 0..80 {
+    before = copy rig
+    pedal = pedals[tick / 20]
+    rig.step(course, if pedal is :brake(psi) { :brake(F64(psi)) } else { :throttle(120.0) })
+
+    force = 80_000.0 * (angle.sin() - 0.007 * angle.cos())
+      - 0.16 * before.mph.powi(2)
+      - drums.total_force(before.drums, rig.air.braking_psi())
+    gain = force / 80_000.0 * 32.174 * 15.0 / 22.0 / 10.0
+    expect rig.mph.is_near(max(before.mph + gain, 0.0), 0.000_001)
+    expect rig.air.tank_psi <= before.air.tank_psi
   }
 }
 
