@@ -6,7 +6,6 @@ import ./stopping { Stop, try_stop }
 import ./truck { Gear, Truck }
 
 const halted_mph = 1.0
-const wrecking_revs = 1.5  // As a share of the engine's limit.
 
 pub type Ending = bottom | halted | engine_wrecked
 
@@ -176,7 +175,7 @@ fn check_point(course: Course, mile: Miles, rig: Rig) -> Point {
 
 fn early_ending(rig: Rig) -> Ending? {
   if rig.mph < halted_mph { return :halted }
-  if rig.mph > wrecking_revs * F64(rig.gear.top_mph) { return :engine_wrecked }
+  if rig.is_engine_wrecked { return :engine_wrecked }
   none
 }
 

@@ -16,6 +16,7 @@ const tire_grip = 0.65
 const wind_pounds_per_mph_squared = 0.16
 const engine_friction_hp = 40.0
 const engine_power_hp = 450.0
+const wrecking_revs = 1.5  // As a share of the engine's limit.
 const tank_cubic_inches_per_brake = 900.0
 
 pub type Room = Int where 50 <= it <= 5280
@@ -34,6 +35,7 @@ pub data Rig {
   mph: F64,
   gear: Gear,
   is_engine_brake_on: Bool = false,
+  is_engine_wrecked: Bool = false,
   air: Air,
   drums: List<Drum>,  // In the order of the truck's brakes.
 }
@@ -75,7 +77,9 @@ pub fn Rig.is_held(self, course: Course) -> Bool {
 
 // The force at the road from an engine that makes or absorbs `hp` at its limit. This is why the
 // gear matters: half the top speed gives twice the force.
-fn Rig.geared_force(self, hp: F64) -> F64 { hp * pound_mph_per_hp / F64(@gear.top_mph) }
+fn Rig.geared_force(self, hp: F64) -> F64 {
+  if @is_engine_wrecked { 0.0 } else { hp * pound_mph_per_hp / F64(@gear.top_mph) }
+}
 
 // The engine's drag grows with its speed, so in one tick it divides the truck's speed by this.
 // Subtracting the drag instead would overshoot in a very low gear.
@@ -107,7 +111,7 @@ fn Rig.next_mph(self, course: Course, pedals: Pedals, brake_force: F64) -> F64 {
 fn Rig.step_air(edit self, pedals: Pedals) {
   tank_volume = tank_cubic_inches_per_brake * F64(@drums.size)
   volume_ratio = @drums.sum(drum => drum.chamber_volume()) / tank_volume
-  @air.pump(@mph / F64(@gear.top_mph), tick_seconds)
+  if not @is_engine_wrecked { @air.pump(@mph / F64(@gear.top_mph), tick_seconds) }
   @air.apply(if pedals is :brake(psi) { psi } else { 0.0 }, volume_ratio)
 }
 
@@ -131,4 +135,5 @@ pub fn Rig.step(edit self, course: Course, pedals: Pedals) {
   @mph = mph
   @feet += feet
   @ticks += 1
+  if mph > wrecking_revs * F64(@gear.top_mph) { @is_engine_wrecked = true }
 }
