@@ -1,4 +1,4 @@
-import ./habits { Habit }
+import ./habits { Action, Habit }
 import ./samples { habit, high, hill, low, middle }
 
 fn account_of(course: Course, driver: Habit) -> Text {
@@ -38,6 +38,20 @@ test "a run that loses its air says so, in order" {
     "the low air warning sounds.",
     "the air runs so low that the spring brakes come on.",
     "the truck slows to a halt, and the run ends.",
+  ]
+}
+
+test "a second overspeed is told too, though no row shows it" {
+  cues: List<(Miles, Action)> = [
+    (0.1, :style(:hold(41))),
+    (0.3, :style(:hold(35))),
+    (1.1, :style(:hold(55))),
+    (1.6, :style(:hold(35))),
+  ]
+  text = account_of(hill(2, 6), habit(middle, 35, cues))
+  expect text.lines().filter(line => line.contains("over its limit")) == [
+    "At mile 0.12, the engine goes over its limit, at 40 mph.",
+    "At mile 1.12, the engine goes over its limit, at 40 mph.",
   ]
 }
 
