@@ -34,6 +34,14 @@ pub spec fn has_fade(events: [Event]) -> Bool {
   any event in events { event.incident is :first_fade(_) }
 }
 
+spec fn times(events: [Event], incident: Incident) -> Int {
+  events.count(event => event.incident == incident)
+}
+
+spec fn onsets(was: Bool, is_now: Bool) -> Int {
+  if is_now and not was { 1 } else { 0 }
+}
+
 spec fn has_reached(rig: Rig, mile: Miles) -> Bool { not rig.feet < road.to_feet(mile) }
 
 // Whether they're the same, apart from what a cue can change.
@@ -238,7 +246,17 @@ fn Trip.step(edit self, course: Course) {
   claim has_overspeed(@events)
     == (has_overspeed(old @events) or course.truck.overspeeds(@rig.gear, @rig.mph))
 
-  // Nor is a fade.
+  // Each overspeed and each warning is recorded as it begins, however many came before it.
+  claim times(@events, :overspeed) - times(old @events, :overspeed) == onsets(
+    course.truck.overspeeds(@rig.gear, old @rig.mph),
+    course.truck.overspeeds(@rig.gear, @rig.mph),
+  )
+  claim times(@events, :low_air) - times(old @events, :low_air)
+    == onsets((old @rig.air).is_low(), @rig.air.is_low())
+  claim times(@events, :springs_on) - times(old @events, :springs_on)
+    == onsets(old @rig.air.are_springs_on, @rig.air.are_springs_on)
+
+  // No fade is missed, forgotten or made up.
   claim has_fade(@events) == (has_fade(old @events) or @rig.drums.any(drum => drum.degrees > 500.0))
 
   @rig.step(course, @style.pedals(course, @rig))
