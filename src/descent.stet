@@ -42,6 +42,10 @@ spec fn onsets(was: Bool, is_now: Bool) -> Int {
   if is_now and not was { 1 } else { 0 }
 }
 
+spec fn begins_with(events: [Event], earlier: [Event]) -> Bool {
+  earlier.size <= events.size and every at, event in earlier { identical(events[at], event) }
+}
+
 spec fn has_reached(rig: Rig, mile: Miles) -> Bool { not rig.feet < road.to_feet(mile) }
 
 // Whether they're the same, apart from what a cue can change.
@@ -94,10 +98,13 @@ pub fn drive(course: Course, habit: Habit) -> Run {
     if course.truck.overspeeds(after.rig.gear, after.rig.mph) { has_overspeed(result.events) }
   }
 
-  // So is a drum that fades.
+  // So is the first drum that fades.
   claim every Trip.step(after, _) returned _ {
     if after.rig.drums.any(drum => drum.degrees > 500.0) { has_fade(result.events) }
   }
+
+  // Nothing that a tick has recorded is dropped or changed.
+  claim every Trip.step(after, _) returned _ { begins_with(result.events, after.events) }
 
   // The truck moves only by those ticks, apart from the trial stops.
   claim never uses Rig.step except [Trip.step, try_stop]
@@ -114,14 +121,13 @@ pub fn drive(course: Course, habit: Habit) -> Run {
   }
 
   var trip = Trip { rig: Rig(course.truck, habit.gear, F64(habit.mph)), style: :hold(habit.mph) }
+  spec top = trip.rig
   var points = List<Point>()
   miles = course.road.checked_miles()
   for next, mile in miles {
     invariant points.size == next
-    invariant is_same_state(
-      if next == 0 { trip.rig } else { points[0].rig },
-      Rig(course.truck, habit.gear, F64(habit.mph)),
-    )
+    invariant if next == 0 { is_same_state(trip.rig, top) }
+    invariant if next > 0 { is_same_state(points[0].rig, top) }
     invariant every point in points { is_no_later(point.rig, trip.rig) }
     invariant if next > 0 {
       points[next - 1].rig.ticks == trip.rig.ticks
@@ -142,13 +148,16 @@ pub fn drive(course: Course, habit: Habit) -> Run {
       trip.rig.gear == habit.gear and every point in points { point.rig.gear == habit.gear }
     }
 
+    invariant if course.truck.overspeeds(trip.rig.gear, trip.rig.mph) { has_overspeed(trip.events) }
+    invariant every Trip.step(after, _) returned _ { begins_with(trip.events, after.events) }
+
     spec setting_off = trip.rig.ticks
     trip.follow_cues(course.truck, habit)
+    prove if next == 0 { mile == 0 and has_reached(trip.rig, mile) }
     while trip.rig.feet < road.to_feet(mile) {
-      invariant if next == 0 {
-        is_same_state(trip.rig, Rig(course.truck, habit.gear, F64(habit.mph)))
-      }
-
+      invariant if next == 0 { has_reached(trip.rig, mile) and is_same_state(trip.rig, top) }
+      invariant if habit.uses_only(course.truck.gears) { course.truck.gears.has(trip.rig.gear) }
+      invariant if habit.never_shifts() { trip.rig.gear == habit.gear }
       invariant every point in points { is_no_later(point.rig, trip.rig) }
       invariant every Trip.step(after, _) returned _ {
         is_no_later(after.rig, trip.rig)
@@ -158,9 +167,13 @@ pub fn drive(course: Course, habit: Habit) -> Run {
           })
       }
 
-      invariant if next == 0 {
-        every Trip.step(after, _) returned _ { setting_off < after.rig.ticks }
+      invariant if next == 0 { Trip.step never called }
+
+      invariant if course.truck.overspeeds(trip.rig.gear, trip.rig.mph) {
+        has_overspeed(trip.events)
       }
+
+      invariant every Trip.step(after, _) returned _ { begins_with(trip.events, after.events) }
 
       trip.step(course)
       if early_ending(trip.rig) is some(ending) {
@@ -197,6 +210,12 @@ fn Trip.follow_cues(edit self, truck: Truck, habit: Habit) {
 
   claim if habit.never_shifts() { @rig.gear == old @rig.gear }
   claim is_same_state(@rig, old @rig)
+
+  // A cue starts no overspeed, and takes nothing off the record.
+  claim if truck.overspeeds(@rig.gear, @rig.mph) { truck.overspeeds(old @rig.gear, @rig.mph) }
+  claim begins_with(@events, old @events)
+  claim has_overspeed(@events) == has_overspeed(old @events)
+  claim has_fade(@events) == has_fade(old @events)
 
   // No cue is followed before its mile, and the next one isn't due yet.
   claim every at, cue in habit.cues {
@@ -242,15 +261,17 @@ fn Trip.act(edit self, truck: Truck, action: Action) {
 fn Trip.step(edit self, course: Course) {
   claim @rig.gear == old @rig.gear and @rig.ticks == old @rig.ticks + 1
 
+  claim begins_with(@events, old @events)
+
   // No overspeed is missed, forgotten or made up.
+  spec was_over = course.truck.overspeeds(old @rig.gear, old @rig.mph)
   claim has_overspeed(@events)
-    == (has_overspeed(old @events) or course.truck.overspeeds(@rig.gear, @rig.mph))
+    == (has_overspeed(old @events)
+      or (course.truck.overspeeds(@rig.gear, @rig.mph) and not was_over))
 
   // Each overspeed and each warning is recorded as it begins, however many came before it.
-  claim times(@events, :overspeed) - times(old @events, :overspeed) == onsets(
-    course.truck.overspeeds(@rig.gear, old @rig.mph),
-    course.truck.overspeeds(@rig.gear, @rig.mph),
-  )
+  claim times(@events, :overspeed) - times(old @events, :overspeed)
+    == onsets(was_over, course.truck.overspeeds(@rig.gear, @rig.mph))
   claim times(@events, :low_air) - times(old @events, :low_air)
     == onsets((old @rig.air).is_low(), @rig.air.is_low())
   claim times(@events, :springs_on) - times(old @events, :springs_on)
@@ -259,11 +280,13 @@ fn Trip.step(edit self, course: Course) {
   // No fade is missed, forgotten or made up.
   claim has_fade(@events) == (has_fade(old @events) or @rig.drums.any(drum => drum.degrees > 500.0))
 
+  earlier_air = @rig.air
+  was_overspeeding = course.truck.overspeeds(@rig.gear, @rig.mph)
   @rig.step(course, @style.pedals(course, @rig))
 
-  if @rig.air.is_low() { @note_once(:low_air) }
-  if @rig.air.are_springs_on { @note_once(:springs_on) }
-  if course.truck.overspeeds(@rig.gear, @rig.mph) { @note_once(:overspeed) }
+  if @rig.air.is_low() and not earlier_air.is_low() { @note(:low_air) }
+  if @rig.air.are_springs_on and not earlier_air.are_springs_on { @note(:springs_on) }
+  if course.truck.overspeeds(@rig.gear, @rig.mph) and not was_overspeeding { @note(:overspeed) }
   if @rig.drums.find_where(drum => drum.is_fading()) is some(at) and not any_fade(@events) {
     @note(:first_fade(course.truck.brakes[at].name))
   }
@@ -271,10 +294,6 @@ fn Trip.step(edit self, course: Course) {
 
 fn Trip.note(edit self, incident: Incident) {
   @events.push(Event { mile: road.to_miles(@rig.feet), mph: @rig.mph, incident })
-}
-
-fn Trip.note_once(edit self, incident: Incident) {
-  if not @events.any(event => event.incident == incident) { @note(incident) }
 }
 
 fn any_fade(events: [Event]) -> Bool { events.any(event => event.incident is :first_fade(_)) }

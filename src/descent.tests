@@ -60,6 +60,17 @@ test "fanning ends in a warning, and then the spring brakes" {
   expect run.incidents() == [:low_air, :springs_on] and run.ending == :halted
 }
 
+test "the warning sounds again if the air recovers and is then spent again" {
+  cues: List<(Miles, Action)> = [
+    (0, :style(:fan(35))),
+    (0.35, :style(:hold(35))),
+    (2, :style(:fan(35))),
+  ]
+  run = drive(hill(5, 6), habit(middle, 35, cues))
+  expect run.incidents() == [:low_air, :low_air, :springs_on]
+  expect run.events[0].mile < 0.35 and run.events[1].mile > 2
+}
+
 test "a downshift is refused until the truck has slowed for it" {
   cues: List<(Miles, Action)> = [
     (0.1, :shift(middle)),

@@ -21,7 +21,7 @@ pub data Cue { mile: Miles, action: Action }
 
 // The driver starts in `gear`, holding `mph` with the engine brake off, and then follows the cues,
 // which are in the order of their miles.
-pub data Habit { name: Text, gear: Gear, mph: Mph, cues: List<Cue> }
+pub data Habit { name: Text, gear: Gear, mph: Mph, cues: List<Cue> } where mph <= gear.top_mph
 
 pub spec fn Habit.uses_only(self, gears: [Gear]) -> Bool {
   gears.has(@gear) and every cue in @cues {
