@@ -71,6 +71,15 @@ test "the warning sounds again if the air recovers and is then spent again" {
   expect run.events[0].mile < 0.35 and run.events[1].mile > 2
 }
 
+test "a driver who turns to fanning or snubbing lets go if the truck is under that speed" {
+  var course = hill(0.15, 8)
+  course.truck.pounds = 30_000
+  style: Style = each(:fan(30), :snub(30, 3))
+  run = drive(course, habit(middle, 5, [(0.1, :style(style))]))
+  expect run.ending == :bottom and run.last_point().rig.mph > 20.0
+  expect run.last_point().rig.drums[0].work == run.points[1].rig.drums[0].work
+}
+
 test "a downshift is refused until the truck has slowed for it" {
   cues: List<(Miles, Action)> = [
     (0.1, :shift(middle)),
