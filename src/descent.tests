@@ -1,7 +1,12 @@
 import ./road { Grade }
+import ./truck { Mph, TopMph }
 import ./samples { habit, high, hill, low, middle }
 
 fn Run.incidents(self) -> List<Incident> { @events.map(event => event.incident) }
+
+fn Trip.at_the_top(course: Course, style: Style) -> Trip {
+  Trip { rig: Rig(course.truck, high, 35.0), style }
+}
 
 test "an easy run reaches the bottom, and trying stops doesn't disturb it" {
   run = drive(hill(1.05, 3), habit(middle, 35))
@@ -78,6 +83,40 @@ test "a driver who turns to fanning or snubbing lets go if the truck is under th
   run = drive(course, habit(middle, 5, [(0.1, :style(style))]))
   expect run.ending == :bottom and run.last_point().rig.mph > 20.0
   expect run.last_point().rig.drums[0].work == run.points[1].rig.drums[0].work
+}
+
+type Tick = Int where 0 <= it <= 30
+
+test "whatever the driver did before, a fan or a snub waits for its speed, and a snub is finished" (
+  grades: [Grade; 2],
+  earlier: Style,
+  switch_at: Tick,
+  speed: TopMph,
+  is_snub: Bool,
+  is_engine_brake_on: Bool,
+) {
+  var course = hill(0.03, grades[0])
+  course.road.extend(0.01, grades[1])
+  course.road.extend(1, 6)
+  var trip = Trip.at_the_top(course, earlier)
+  trip.act(course.truck, :engine_brake(is_engine_brake_on))
+  for _ in 0..switch_at { trip.step(course) }
+
+  lower: Mph = max(speed - 20, 2)
+  trip.act(course.truck, :style(if is_snub { :snub(speed, lower) } else { :fan(speed) }))
+  var is_due = false
+  for _ in 0..100 {
+    before = copy trip.rig
+    if before.mph >= F64(speed) { is_due = true }
+    if is_snub and before.mph <= F64(lower) { is_due = false }
+
+    trip.step(course)
+    if not is_due { expect trip.rig.air.applied_psi == 0.0 }
+
+    // A snub slows the truck by 5 mph in 3 seconds, unless the air won't give that much.
+    has_air_to_spare = trip.rig.air.applied_psi < before.air.tank_psi / 2.0
+    if is_snub and is_due and has_air_to_spare { expect before.mph - trip.rig.mph > 0.166 }
+  }
 }
 
 test "a downshift is refused until the truck has slowed for it" {
