@@ -32,6 +32,7 @@
 - A habit's account tells of each overspeed and each low air warning, at the mile where it begins. It tells only of the first drum to fade.
 - A gear's "hottest F" is its hottest drum at any checked point. Fade is watched for between them too.
 - A driver who holds, snubs or fans eases the engine brake, and then uses up to 450 hp of throttle, to keep from falling below the scripted speed. The engine never lugs or stalls.
+- A line that says to snub or fan starts with the pedal up, and waits for its speed. A snub that has begun goes on to its lower speed, whatever the road does.
 - The outside air is at 70 F, and drums start at 150 F. They fade from 500 F, down to a tenth of their grip at 950 F. Heat also adds 0.1 in of stroke for each 100 F, and a brake weakens from 2 in of stroke to nothing at 2.75 in.
 - The tanks start at 125 psi, and the compressor cuts in below 100. The warning sounds below 60. Below 30 the spring brakes come on at every drum, and stay on.
 - A number outside these ranges is refused: 0.01 to 100 miles for one stretch, grades up to 30%, 5,000 to 500,000 lb, 1,000 to 10,000 rpm, 0 to 2,000 hp, 3 to 120 mph for a gear and 2 to 120 for a habit, 0.5 to 4 in of stroke, 1 to 125 psi, and 50 to 5,280 ft to stop.

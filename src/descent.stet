@@ -1,5 +1,5 @@
 // Drives one habit down the road, and tries a stop at every checked point.
-import ./habits { Action, Habit, Style }
+import ./habits { Action, Driver, Habit }
 import ./motion { Course, Rig }
 import ./road { Miles }
 import ./stopping { Stop, try_stop }
@@ -120,7 +120,11 @@ pub fn drive(course: Course, habit: Habit) -> Run {
     every point in result.points { point.rig.gear == habit.gear }
   }
 
-  var trip = Trip { rig: Rig(course.truck, habit.gear, F64(habit.mph)), style: :hold(habit.mph) }
+  var trip = Trip {
+    rig: Rig(course.truck, habit.gear, F64(habit.mph)),
+    driver: Driver(:hold(habit.mph)),
+  }
+
   spec top = trip.rig
   var points = List<Point>()
   miles = course.road.checked_miles()
@@ -201,7 +205,7 @@ fn early_ending(rig: Rig) -> Ending? {
 }
 
 // A run in progress.
-type Trip { rig: Rig, style: Style, cues_done: Size = 0, events: List<Event> = [] }
+type Trip { rig: Rig, driver: Driver, cues_done: Size = 0, events: List<Event> = [] }
 
 fn Trip.follow_cues(edit self, truck: Truck, habit: Habit) {
   claim if habit.uses_only(truck.gears) and truck.gears.has(old @rig.gear) {
@@ -242,7 +246,7 @@ fn Trip.act(edit self, truck: Truck, action: Action) {
   // The engine brake and the pedal are as the last cue for each left them.
   claim @rig.is_engine_brake_on
     == if action is :engine_brake(is_on) { is_on } else { old @rig.is_engine_brake_on }
-  claim @style == if action is :style(style) { style } else { old @style }
+  claim @driver == if action is :style(style) { Driver(style) } else { old @driver }
 
   // A cue gives no speed, air or cooling for free.
   claim is_same_state(@rig, old @rig)
@@ -254,7 +258,7 @@ fn Trip.act(edit self, truck: Truck, action: Action) {
       @note(:shifted(gear))
     }
     :engine_brake(is_on) => @rig.is_engine_brake_on = is_on
-    :style(style) => @style = style
+    :style(style) => @driver = Driver(style)
   }
 }
 
@@ -282,7 +286,7 @@ fn Trip.step(edit self, course: Course) {
 
   earlier_air = @rig.air
   was_overspeeding = course.truck.overspeeds(@rig.gear, @rig.mph)
-  @rig.step(course, @style.pedals(course, @rig))
+  @rig.step(course, @driver.pedals(course, @rig))
 
   if @rig.air.is_low() and not earlier_air.is_low() { @note(:low_air) }
   if @rig.air.are_springs_on and not earlier_air.are_springs_on { @note(:springs_on) }

@@ -1,3 +1,4 @@
+import ./habits { Style }
 import ./road { Grade }
 import ./truck { Mph, TopMph }
 import ./samples { habit, high, hill, low, middle }
@@ -5,7 +6,7 @@ import ./samples { habit, high, hill, low, middle }
 fn Run.incidents(self) -> List<Incident> { @events.map(event => event.incident) }
 
 fn Trip.at_the_top(course: Course, style: Style) -> Trip {
-  Trip { rig: Rig(course.truck, high, 35.0), style }
+  Trip { rig: Rig(course.truck, high, 35.0), driver: Driver(style) }
 }
 
 test "an easy run reaches the bottom, and trying stops doesn't disturb it" {
@@ -77,11 +78,11 @@ test "the warning sounds again if the air recovers and is then spent again" {
 }
 
 test "a driver who turns to fanning or snubbing lets go if the truck is under that speed" {
-  var course = hill(0.15, 8)
+  var course = hill(0.11, 8)
   course.truck.pounds = 30_000
   style: Style = each(:fan(30), :snub(30, 3))
   run = drive(course, habit(middle, 5, [(0.1, :style(style))]))
-  expect run.ending == :bottom and run.last_point().rig.mph > 20.0
+  expect run.ending == :bottom and 10.0 < run.last_point().rig.mph < 30.0
   expect run.last_point().rig.drums[0].work == run.points[1].rig.drums[0].work
 }
 

@@ -33,20 +33,28 @@ pub spec fn Habit.never_shifts(self) -> Bool {
   every cue in @cues { cue.action is not :shift(_) }
 }
 
-pub fn Style.pedals(self, course: Course, rig: Rig) -> Pedals {
-  is_pressed = rig.air.applied_psi > 0.0
-  match self {
+pub type Driver {
+  pub readonly style: Style,
+  is_braking: Bool = false,  // Partway through a snub or a jab of this style.
+}
+
+pub fn Driver.new(style: Style) -> Driver { Driver { style } }
+
+pub fn Driver.pedals(edit self, course: Course, rig: Rig) -> Pedals {
+  claim @style == old @style
+
+  match @style {
     :hold(mph) => hold(course, rig, F64(mph))
     :snub(high, low) => {
-      is_braking = if is_pressed { rig.mph > F64(low) } else { rig.mph >= F64(high) }
-      if not is_braking { return :throttle(F64(low)) }
+      @is_braking = if @is_braking { rig.mph > F64(low) } else { rig.mph >= F64(high) }
+      if not @is_braking { return :throttle(F64(low)) }
       :brake(rig.psi_to_reach(course, firmly_slowed(rig.mph)))
     }
     :fan(mph) => {
       beat = rig.ticks % motion.ticks_per_second
-      starts_jab = beat == 0 and rig.mph > F64(mph)
-      is_in_jab = is_pressed and beat < motion.ticks_per_second / 2
-      if starts_jab or is_in_jab { :brake(fanning_psi) } else { :throttle(F64(mph)) }
+      if beat == 0 { @is_braking = rig.mph > F64(mph) }
+      if beat == motion.ticks_per_second / 2 { @is_braking = false }
+      if @is_braking { :brake(fanning_psi) } else { :throttle(F64(mph)) }
     }
     :drag(psi) => :brake(F64(psi))
     :no_brakes => :neither

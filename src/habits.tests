@@ -2,9 +2,9 @@ import ./samples { hill, middle }
 
 // The truck after each tick, from a start at 35 mph.
 fn trace_of(course: Course, style: Style, seconds: Int) -> List<Rig> {
-  var rig = Rig(course.truck, middle, 35.0), rigs = List<Rig>()
+  var rig = Rig(course.truck, middle, 35.0), driver = Driver(style), rigs = List<Rig>()
   for _ in 0..seconds * 10 {
-    rig.step(course, style.pedals(course, rig))
+    rig.step(course, driver.pedals(course, rig))
     rigs.push(rig)
   }
 
