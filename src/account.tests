@@ -67,6 +67,18 @@ test "every part of the road with no stop is listed, and the last point is befor
     """
 }
 
+test "a stop that's lost just as the run ends isn't put at the last point's own mile" {
+  var course = hill(2, 6.43)
+  course.stopping_feet = 195
+  course.truck.gears[0].top_mph = 33
+  run = descent.drive(course, habit(course.truck.gears[0], 30, [(0, :style(:no_brakes))]))
+  expect last_chance(run) == """
+    No stop is possible where the run ends, just past mile 0.2.
+    Last point where it could still stop: mile 0.2, in 191 ft, overspeeding.
+
+    """
+}
+
 test "a run with a stop everywhere has its last point at the bottom" {
   text = account_of(hill(0.5, 3), habit(middle, 30, [(0.2, :shift(low))]))
   expect text.contains("At mile 0.2, gear low won't go in: 30 mph would take 3000 rpm.\n")
