@@ -79,6 +79,35 @@ test "a stop that's lost just as the run ends isn't put at the last point's own 
     """
 }
 
+test "the last point is printed as coming before every place with no stop" {
+  var run = descent.drive(hill(0.3, 3), habit(middle, 30))
+  for edit point in run.points {
+    if each(false, true) { point.stop = :impossible }
+  }
+
+  // An early end may be rounded down to the mile of the point before it.
+  run.points[3].mile = Miles.units(each(20, 21, 30))
+
+  (lost, last) = last_chance(run).cut_text("Last point")
+  expect lost.starts_with("No stop") == run.points.any(point => not point.can_stop())
+  if miles_in(last else panic("there's a verdict")) is [(chance, _)] {
+    expect miles_in(lost).all(place => place > (chance, false))
+  }
+}
+
+// Each mile that `text` names, and whether it says "past" that mile.
+fn miles_in(text: Str) -> List<(Miles, Bool)> {
+  words = text.words().list()
+  var miles = List<(Miles, Bool)>()
+  for at, word in words {
+    if word != "mile" { continue }
+    number = Miles.read(words[at + 1].trim_suffix(",").trim_suffix(".")) else panic("it's a mile")
+    miles.push((number, words[at - 1] == "past"))
+  }
+
+  miles
+}
+
 test "a run with a stop everywhere has its last point at the bottom" {
   text = account_of(hill(0.5, 3), habit(middle, 30, [(0.2, :shift(low))]))
   expect text.contains("At mile 0.2, gear low won't go in: 30 mph would take 3000 rpm.\n")
