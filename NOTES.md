@@ -28,7 +28,7 @@
 - The highest gear is the one with the highest top speed, whatever its name or its place in the list. Of two with the same top speed, the first listed is recommended.
 - A run ends early if the truck falls below 1 mph, or if its engine passes one and a half times its limit and is wrecked. A stop is tried there too.
 - A wrecked engine gives no braking and pumps no air. That goes for one that's wrecked partway through a trial stop, too.
-- The mile of an event, or of an early end, is rounded down to a hundredth. So an early end can share its mile with the point before it.
+- The mile of an event, or of an early end, is rounded down to a hundredth. So an early end can share its mile with the point before it. If a stop is lost between the two, it's said to be lost "just past" that mile.
 - A habit's account tells of each overspeed and each low air warning, at the mile where it begins. It tells only of the first drum to fade.
 - A gear's "hottest F" is its hottest drum at any checked point. Fade is watched for between them too.
 - A driver who holds, snubs or fans eases the engine brake, and then uses up to 450 hp of throttle, to keep from falling below the scripted speed. The engine never lugs or stalls.

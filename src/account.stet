@@ -114,7 +114,7 @@ fn last_chance(run: Run) -> Text {
     "none, not even the top"
   }
 
-  spans = run.spans_without_stop().map(((from, to)) => describe_span(from, to))
+  spans = run.spans_without_stop().map(((from, to)) => describe_span(run, from, to))
   summary = if spans.is_empty() {
     "A stop is possible at every checked point of this run."
   } else {
@@ -124,6 +124,11 @@ fn last_chance(run: Run) -> Text {
   paragraph(summary) + paragraph("Last point where it could still stop: {verdict}.")
 }
 
-fn describe_span(from: Miles, to: Miles) -> Text {
+fn describe_span(run: Run, from: Miles, to: Miles) -> Text {
+  // An early end's mile is rounded down, perhaps to that of a point where the truck could stop.
+  if run.points.last_items(2) is [before, _] and before.can_stop() and before.mile == from {
+    return "where the run ends, just past {mile(from)}"
+  }
+
   if from == to { "at {mile(from)}" } else { "from {mile(from)} to {mile(to)}" }
 }
