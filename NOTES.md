@@ -1,8 +1,11 @@
 # Notes
 
 ## Open questions about the spec
+- **What lies past the bottom, if the road ends on a climb?** The last grade goes on, so a late stop is helped by a climb that nobody described. That can raise the gear: the sample's truck gets gear 8 on 5.7 miles of 7% down, and gear 9 if 0.01 mile of 8% up is added. The alternative is to carry on the last downgrade, or to require every stop to end on the described road.
+- **Should a climb rule a gear out?** It does if the truck stalls there, since a trial never shifts and every engine has 450 hp. The sample's truck gets gear 10 on 3 miles of 4% down, gear 6 if 2 miles of 6% up come first, and none if half a mile of 15% up follows. The alternative is to judge gears only on the way down.
+- **Is a gear workable if its low air warning sounds?** Yes, as long as the truck can still stop, and nothing is said of it. That takes a grade that keeps changing, such as 8% and level by turns every 0.01 mile for 1.5 miles. The alternative is to warn, as for fade.
 - **How much road may a "full stop" take?** Any runaway stops in the end if the road levels out, so a stop only counts within a set distance. It's 1,000 ft unless the lesson gives another.
-- **How is a gear driven when it's judged?** From top to bottom, at a steady 90% of its top speed, with the engine brake on. The habits have no say in the recommendation.
+- **How is a gear driven when it's judged?** From top to bottom, at a steady 90% of its top speed, with the engine brake on. The habits have no say in the recommendation. So a gear that would work at a lower speed can be ruled out, and the lesson can say that none works.
 - **Is a gear workable if its drums fade, but it can still stop?** Yes, since the spec's rule doesn't mention heat. The lesson then warns of the fade, and names the highest workable gear that has none.
 - **Which is the "last point" if a stop is lost, and comes back on gentler road?** The last one before it's first lost. Every part of the road with no stop is listed too.
 - **May a missed downshift leave the truck in neutral?** No, since only listed gears are used. The shift is refused, and the truck stays in its gear, which is kinder than a real gearbox.
@@ -22,7 +25,6 @@
 - The engine is judged in whole rpm, so less than half an rpm over its limit isn't an overspeed.
 - A trial stop is full pedal in the current gear, with the engine brake as it was. For the first half second the brakes press as they did before, which at the top is not at all.
 - A stop doesn't count if it takes over five minutes, or if the brakes then can't hold the truck on the grade.
-- A stop near the bottom is tried as if the last grade went on.
 - A stop that overspeeds the engine rules a gear out, but still counts for a habit's last point, and is marked there.
 - A gear is also ruled out if its engine overspeeds between checked points, or if it doesn't reach the bottom.
 - The highest gear is the one with the highest top speed, whatever its name or its place in the list. Of two with the same top speed, the first listed is recommended.

@@ -38,8 +38,7 @@ pub fn Road.extend(edit self, length: Length, grade: Grade) {
 
 pub fn Road.length(self) -> Miles { @stretches[@stretches.size - 1].end }
 
-// The last grade goes on past the bottom, so that a late stop gets no help from road that nobody
-// described.
+// The last grade goes on past the bottom, even if it's a climb, which helps a late stop.
 pub fn Road.grade_at(self, feet: F64) -> Grade {
   // It's the grade of the stretch that the truck has entered, and hasn't left.
   claim any at, stretch in @stretches {
