@@ -1,11 +1,13 @@
 // Reads a lesson file. README.md describes its lines.
 import ./drums { Inches }
 import ./habits { Habit }
+import ./limits { Limits, Sign }
 import ./lines { Line, Mistake }
 import ./motion { Course, Room }
 import ./road { Grade, Miles, Percent, Road }
 import ./script
 import ./truck { Brake, Gear, Horsepower, Pounds, Rpm, Speed, Truck }
+import ./wording { mile }
 
 const default_stopping_feet = 1000
 
@@ -19,6 +21,9 @@ const setup_examples: List<Text> = [
   "gear 5 up to 19 mph",
   "brake 1L stroke 1.5 in",
   "stop within 1000 ft",
+  "speed limit 45 mph",
+  "speed limit 30 mph from mile 1.5",
+  "drum limit 450 F",
 ]
 
 pub data Lesson { course: Course, habits: List<Habit> }
@@ -44,6 +49,8 @@ type Setup {
   stopping_feet: Room? = none,
   gears: List<Gear> = [],
   brakes: List<Brake> = [],
+  limits: Limits = Limits(),
+  sign_lines: List<Int> = [],  // The number of each sign's line.
 }
 
 fn parse_course(section: [Line]) -> Course {
@@ -52,8 +59,10 @@ fn parse_course(section: [Line]) -> Course {
 
   if setup.gears.is_empty() { fail missing("gear") }
   if setup.brakes.is_empty() { fail missing("brake") }
+  whole_road = setup.road else fail missing("road")
+  setup.check_signs(whole_road.length())
   Course {
-    road: setup.road else fail missing("road"),
+    road: whole_road,
     truck: Truck {
       pounds: setup.pounds else fail missing("weight"),
       limit_rpm: setup.limit_rpm else fail missing("engine limit"),
@@ -62,6 +71,7 @@ fn parse_course(section: [Line]) -> Course {
       brakes: setup.brakes,
     },
     stopping_feet: setup.stopping_feet else default_stopping_feet,
+    limits: setup.limits,
   }
 }
 
@@ -82,6 +92,10 @@ fn Setup.add(edit self, line: Line) {
       @engine_brake_hp = only_setting(line, @engine_brake_hp, hp, "the engine brake", 0, 2_000)
     ["stop", "within", feet, "ft"] =>
       @stopping_feet = only_setting(line, @stopping_feet, feet, "the room to stop", 50, 5280)
+    ["speed", "limit", mph, "mph"] => @add_sign(line, mph, "0")
+    ["speed", "limit", mph, "mph", "from", "mile", from] => @add_sign(line, mph, from)
+    ["drum", "limit", degrees, "F"] => @limits.drum_degrees =
+      only_setting(line, @limits.drum_degrees, degrees, "the drum limit", 200, 1_000)
     ["gear", name, "up", "to", mph, "mph"] => {
       if @gears.any(gear => gear.name == name) { fail line.mistake("gear {name} is listed twice") }
       @gears.push(Gear { name, top_mph: line.decimal<Speed>(mph, "the speed", 3, 120) })
@@ -107,6 +121,27 @@ fn Setup.add_stretch(edit self, line: Line, miles: Str) {
   length = line.decimal<Miles>(miles, "the length", 0.01, 100)
   grade = parse_grade(line)
   if edit @road is some(above) { above.extend(length, grade) } else { @road = Road(length, grade) }
+}
+
+fn Setup.add_sign(edit self, line: Line, speed: Str, from: Str) {
+  mph = line.whole(speed, "the speed limit", 5, 120)
+  start = Miles.read(from)
+    else fail line.mistake("the mile must be a number, in steps of 0.01, not '{from}'")
+  if start < 0 { fail line.mistake("this sign must be at mile 0 or past it") }
+  if @limits.signs.last() is some(above) and start <= above.mile {
+    fail line.mistake("this sign must be past the one before it, at {mile(above.mile)}")
+  }
+
+  @limits.post(Sign { mile: start, mph })
+  @sign_lines.push(line.number)
+}
+
+// A sign may be listed before its road, so this has to wait until every line has been read.
+fn Setup.check_signs(self, bottom: Miles) {
+  if @limits.signs.find_where(sign => sign.mile >= bottom) is some(at) {
+    message = "this sign must be short of the bottom, at {mile(bottom)}"
+    fail Mistake { line: @sign_lines[at], message }
+  }
 }
 
 fn parse_grade(line: Line) -> Grade {

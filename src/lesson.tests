@@ -69,6 +69,49 @@ test "a number that's out of range is refused" {
   expect complaint(setup.replace(good, bad)).contains(" must be a ")
 }
 
+test "reads the limits, before or after their road" {
+  given = "speed limit 120 mph\ndrum limit 1,000 F\nspeed limit 5 mph from mile 1.74"
+  read = parse(each("{given}\n{setup}", "{setup}\n{given}")).course.limits
+  expect read.signs == [Sign { mile: 0, mph: 120 }, Sign { mile: 1.74, mph: 5 }]
+  expect read.drum_degrees == 1000
+  expect parse(setup).course.limits == Limits()
+}
+
+test "a limit that's out of range or oddly written is a mistake at its line" {
+  line = each(
+    "speed limit 4 mph",
+    "speed limit 121 mph",
+    "speed limit 30.5 mph",
+    "speed limit 30",
+    "speed limit 30 mph from 1",
+    "speed limit 30 mph from mile -0.01",
+    "speed limit 30 mph from mile 1.005",
+    "speed limit 30 mph from mile 99999999999999999999",
+    "drum limit 199 F",
+    "drum limit 1001 F",
+    "drum limit 450.5 F",
+    "drum limit 230 C",
+  )
+  expect after_setup(line).starts_with("10: ")
+}
+
+test "there's one drum limit at most, and no limit comes after a habit" {
+  expect after_setup("drum limit 200 F\ndrum limit 200 F") == "11: the drum limit is given twice"
+  late = each("drum limit 200 F", "speed limit 30 mph")
+  expect after_setup("habit A\nstart in gear 5 at 9 mph\n{late}").starts_with("12: expected ")
+}
+
+test "each sign has to be past the one before it" {
+  from = each("", " from mile 0.5", " from mile 1")
+  expect after_setup("speed limit 45 mph from mile 1\nspeed limit 30 mph{from}")
+    == "11: this sign must be past the one before it, at mile 1"
+}
+
+test "the first sign that isn't short of the bottom is the mistake" {
+  signs = ["1", "1.75", "2"].map(from => "speed limit 30 mph from mile {from}").join("\n")
+  expect complaint("{signs}\n{setup}") == "2: this sign must be short of the bottom, at mile 1.75"
+}
+
 test "a comment doesn't swallow the road that follows an odd line break" {
   expect after_setup("# The long part.\u{2028}road 9 miles 8% down")
     == "10: there's an unusual line break in this line, so retype it with Enter"

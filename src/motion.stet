@@ -1,6 +1,7 @@
 // The moving truck, a tenth of a second at a time.
 import ./air { Air }
 import ./drums { Drum }
+import ./limits { Limits }
 import ./road { Grade, Road }
 import ./truck { Gear, Truck }
 
@@ -26,6 +27,7 @@ pub data Course {
   road: Road,
   truck: Truck,
   stopping_feet: Room,  // A stop that takes more road than this doesn't count.
+  limits: Limits = Limits(),
 }
 
 // All that changes on the way down.

@@ -5,6 +5,7 @@ import ./advice { Advice, Flaw, Trial }
 import ./descent
 import ./drums
 import ./lesson { Lesson }
+import ./limits { Limits }
 import ./motion { Course }
 import ./wording { heading, mile, paragraph, rounded, short }
 
@@ -37,7 +38,17 @@ fn introduction(course: Course) -> Text {
     sentences.push("Out of adjustment, with over {limit} in of stroke: {slack.join(", ")}.")
   }
 
-  heading("Long downgrade brake lesson") + paragraph(sentences.join(" "))
+  heading("Long downgrade brake lesson")
+    + paragraph(sentences.join(" "))
+    + list_limits(course.limits)
+}
+
+fn list_limits(limits: Limits) -> Text {
+  var text = ""
+  signs = limits.signs.map(sign => "{sign.mph} mph from {mile(sign.mile)}")
+  if not signs.is_empty() { text.add(paragraph("Speed limit: {signs.join(", ")}.")) }
+  if limits.drum_degrees is some(degrees) { text.add(paragraph("Drum limit: {degrees} F.")) }
+  text
 }
 
 fn gear_choice(verdict: Advice) -> Text {

@@ -3,7 +3,7 @@ import ./drums { Stroke }
 import ./habits { PedalPsi }
 import ./lines
 import ./road { Grade }
-import ./samples { hill }
+import ./samples { hill, posted }
 import ./script
 import ./truck { Gear, Horsepower, Mph, Pounds, Speed, TopMph }
 
@@ -138,6 +138,15 @@ test "a brake is out of adjustment only past 2 in" {
   var course = hill(1, 6, stroke: 2)
   course.truck.brakes[3].stroke = 2.001
   expect introduction(course).ends_with(" stroke: b3.\n")
+}
+
+test "the opening lists the limits that the lesson has" {
+  course = hill(2, 6)
+  plain = introduction(course)
+  expect introduction(posted(course, [], 1000)) == plain + "Drum limit: 1000 F.\n"
+  expect introduction(posted(course, [(0.5, 30)])) == plain + "Speed limit: 30 mph from mile 0.5.\n"
+  expect introduction(posted(course, [(0, 45), (1, 25)], 450))
+    == plain + "Speed limit: 45 mph from mile 0, 25 mph from mile 1.\nDrum limit: 450 F.\n"
 }
 
 const long_grade: [u8] = embed "../lessons/long-grade.txt"

@@ -1,6 +1,7 @@
 // Trucks and roads that the tests share.
 import ./drums { Stroke }
 import ./habits { Action, Cue, Habit }
+import ./limits { DrumLimit, PostedMph, Sign }
 import ./motion { Course, Rig }
 import ./road { Grade, Length, Miles, Road }
 import ./truck { Brake, Gear, Mph, Truck }
@@ -22,6 +23,17 @@ pub fn hill(miles: Length, grade: Grade, stroke: Stroke = 1.5) -> Course {
     },
     stopping_feet: 1000,
   }
+}
+
+// The same course, with these signs and this drum limit.
+pub fn posted(
+  take course: Course,
+  signs: [(Miles, PostedMph)],
+  drum_degrees: DrumLimit? = none,
+) -> Course {
+  for (mile, mph) in signs { course.limits.post(Sign { mile, mph }) }
+  course.limits.drum_degrees = drum_degrees
+  course
 }
 
 pub fn habit(gear: Gear, mph: Mph, cues: [(Miles, Action)] = []) -> Habit {
