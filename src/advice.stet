@@ -99,7 +99,7 @@ fn try_gear(course: Course, gear: Gear) -> Trial {
     gear,
     flaw: find_flaw(run),
     has_faded: run.has_faded(),
-    hottest_degrees: run.hottest_degrees(),
+    hottest_degrees: run.peaks.degrees,
   }
 }
 

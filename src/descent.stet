@@ -24,6 +24,14 @@ pub data Run {
   points: List<Point>,  // If the run ends early, the last of them is where it ends.
   events: List<Event>,
   ending: Ending,
+  peaks: Peaks,
+}
+
+// The highest readings at any moment of a run. Trial stops are no part of it.
+pub data Peaks { mph: F64 = 0.0, degrees: F64 = 0.0 }
+
+spec fn covers(peaks: Peaks, rig: Rig) -> Bool {
+  not rig.mph > peaks.mph and every drum in rig.drums { not drum.degrees > peaks.degrees }
 }
 
 spec fn has_overspeed(events: [Event]) -> Bool {
@@ -103,6 +111,10 @@ pub fn drive(course: Course, habit: Habit) -> Run {
     if after.rig.drums.any(drum => drum.degrees > 500.0) { has_fade(result.events) }
   }
 
+  // The truck is never faster or hotter than the run's peaks, at the top or at any tick.
+  claim covers(result.peaks, result.points[0].rig)
+  claim every Trip.step(after, _) returned _ { covers(result.peaks, after.rig) }
+
   // Nothing that a tick has recorded is dropped or changed.
   claim every Trip.step(after, _) returned _ { begins_with(result.events, after.events) }
 
@@ -157,6 +169,7 @@ pub fn drive(course: Course, habit: Habit) -> Run {
 
     spec setting_off = trip.rig.ticks
     trip.follow_cues(course.truck, habit)
+    trip.watch()
     prove if next == 0 { mile == 0 and has_reached(trip.rig, mile) }
     while trip.rig.feet < road.to_feet(mile) {
       invariant if next == 0 { has_reached(trip.rig, mile) and is_same_state(trip.rig, top) }
@@ -181,17 +194,19 @@ pub fn drive(course: Course, habit: Habit) -> Run {
 
       trip.step(course)
       if early_ending(trip.rig) is some(ending) {
+        trip.watch()
         points.push(check_point(course, road.to_miles(trip.rig.feet), trip.rig))
-        return Run { points, events: trip.events, ending }
+        return Run { points, events: trip.events, ending, peaks: trip.peaks }
       }
 
       trip.follow_cues(course.truck, habit)
+      trip.watch()
     }
 
     points.push(check_point(course, mile, trip.rig))
   }
 
-  Run { points, events: trip.events, ending: :bottom }
+  Run { points, events: trip.events, ending: :bottom, peaks: trip.peaks }
 }
 
 fn check_point(course: Course, mile: Miles, rig: Rig) -> Point {
@@ -205,7 +220,13 @@ fn early_ending(rig: Rig) -> Ending? {
 }
 
 // A run in progress.
-type Trip { rig: Rig, driver: Driver, cues_done: Size = 0, events: List<Event> = [] }
+type Trip {
+  rig: Rig,
+  driver: Driver,
+  cues_done: Size = 0,
+  events: List<Event> = [],
+  peaks: Peaks = Peaks {},
+}
 
 fn Trip.follow_cues(edit self, truck: Truck, habit: Habit) {
   claim if habit.uses_only(truck.gears) and truck.gears.has(old @rig.gear) {
@@ -296,6 +317,22 @@ fn Trip.step(edit self, course: Course) {
   }
 }
 
+// Takes the readings for this moment.
+fn Trip.watch(edit self) { @peaks.raise_to(@rig) }
+
+fn Peaks.raise_to(edit self, rig: Rig) {
+  // A peak only rises, and only to a reading that the truck has.
+  claim covers(self, rig)
+  claim identical(@mph, old @mph) or (@mph > old @mph and @mph == rig.mph)
+  claim identical(@degrees, old @degrees)
+    or (@degrees > old @degrees and any drum in rig.drums { drum.degrees == @degrees })
+
+  if rig.mph > @mph { @mph = rig.mph }
+  for drum in rig.drums {
+    if drum.degrees > @degrees { @degrees = drum.degrees }
+  }
+}
+
 fn Trip.note(edit self, incident: Incident) {
   @events.push(Event { mile: road.to_miles(@rig.feet), mph: @rig.mph, incident })
 }
@@ -305,13 +342,6 @@ fn any_fade(events: [Event]) -> Bool { events.any(event => event.incident is :fi
 pub fn Run.has_faded(self) -> Bool { any_fade(@events) }
 
 pub fn Run.last_point(self) -> read Point { @points[@points.size - 1] }
-
-pub fn Run.hottest_degrees(self) -> F64 {
-  // No drum is hotter at any checked point.
-  claim every point in @points { not point.rig.hottest_degrees() > result }
-
-  @points.map(point => point.rig.hottest_degrees()).max() else panic("a run starts with a point")
-}
 
 pub fn Point.can_stop(self) -> Bool { @stop is not :impossible }
 

@@ -161,12 +161,31 @@ test "a climb that's too steep for the gear ends the run" {
   expect drive(hill(2, -8), habit(high, 40)).ending == :halted
 }
 
+test "the peaks take in the moments between checked points" {
+  cues: List<(Miles, Action)> = [(0, :style(:snub(33, 20))), (0.08, :style(:no_brakes))]
+  var course = hill(0.08, 6)
+  course.road.extend(0.02, 0)
+  run = drive(course, habit(middle, 30, cues))
+  expect 33.0 <= run.peaks.mph < 33.2 and run.points.all(point => point.rig.mph <= 30.0)
+
+  cooling = drive(hill(0.1, 1), habit(middle, 35, [(0, :style(:hold(25)))]))
+  expect cooling.points.all(point => point.rig.drums[0].degrees < cooling.peaks.degrees)
+}
+
+test "the peaks take in the first moment and the last, but no trial stop" {
+  slowing = drive(hill(0.1, 0), habit(middle, 35, [(0, :style(:no_brakes))]))
+  expect slowing.peaks == Peaks { mph: 35.0, degrees: 150.0 }
+
+  runaway = drive(hill(2, 9), habit(middle, 30, [(0, :style(:no_brakes))]))
+  expect runaway.ending == :engine_wrecked and runaway.peaks.mph == runaway.last_point().rig.mph
+}
+
 // A made-up run, with a point at each whole mile.
 fn run_of(stops: [Stop]) -> Run {
   rig = Rig(hill(1, 0).truck, low, 10.0)
   points =
     List.filled_by(stops.size, at => Point { mile: Miles.units(at * 100), rig, stop: stops[at] })
-  Run { points, events: [], ending: :bottom }
+  Run { points, events: [], ending: :bottom, peaks: Peaks {} }
 }
 
 test "the last chance comes before a stop is first lost, even if it comes back" {

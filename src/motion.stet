@@ -51,12 +51,6 @@ pub fn Rig.new(truck: Truck, gear: Gear, mph: F64) -> Rig {
   Rig { mph, gear, air: Air(), drums: truck.brakes.map(brake => Drum(brake.stroke)) }
 }
 
-pub fn Rig.hottest_degrees(self) -> F64 {
-  claim every drum in @drums { not drum.degrees > result }
-
-  @drums.map(drum => drum.degrees).max() else panic("a truck has a brake")
-}
-
 // The speed that one pound of force adds in one tick.
 fn mph_per_pound(truck: Truck) -> F64 { gravity_mph_per_second * tick_seconds / F64(truck.pounds) }
 
