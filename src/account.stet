@@ -104,6 +104,8 @@ fn describe(truck: Truck, event: Event) -> Text {
     :low_air => "the low air warning sounds"
     :springs_on => "the air runs so low that the spring brakes come on"
     :overspeed => "the engine goes over its limit, at {mph}"
+    :over_drum_limit(brake, limit) => "drum {brake} is the first to go over the {limit} F limit"
+    :over_speed_limit(sign) => "the truck is over the {sign.mph} mph limit"
   }
 }
 

@@ -1,5 +1,5 @@
 import ./habits { Action, Habit }
-import ./samples { habit, high, hill, low, middle }
+import ./samples { habit, high, hill, low, middle, posted }
 
 fn account_of(course: Course, driver: Habit) -> Text {
   render(course, driver.name, descent.drive(course, driver))
@@ -52,6 +52,31 @@ test "a second overspeed is told too, though no row shows it" {
   expect text.lines().filter(line => line.contains("over its limit")) == [
     "At mile 0.12, the engine goes over its limit, at 40 mph.",
     "At mile 1.12, the engine goes over its limit, at 40 mph.",
+  ]
+}
+
+fn story_of(course: Course, driver: Habit) -> Text {
+  story(course.truck, descent.drive(course, driver))
+}
+
+test "each sign that's broken is told once, however often the truck goes over it" {
+  course = posted(hill(2, 6), [(0.2, 25), (1, 30), (1.5, 36), (1.8, 25)])
+  text = story_of(course, habit(middle, 35, [(0, :style(:snub(35, 28)))]))
+  expect text.lines().filter(line => line.contains("limit")) == [
+    "At mile 0.2, the truck is over the 25 mph limit.",
+    "At mile 1, the truck is over the 30 mph limit.",
+    "At mile 1.8, the truck is over the 25 mph limit.",
+  ]
+}
+
+test "at one moment, a shift comes first, then heat, then speed" {
+  // The drums pass the limit on the very tick that the truck reaches the sign.
+  course = posted(hill(0.6, 6.5), [(0.5, 30)], 222)
+  expect story_of(course, habit(high, 35, [(0.5, :shift(middle))])).lines() == [
+    "At mile 0.5, the driver shifts to gear middle at 35 mph.",
+    "At mile 0.5, drum b0 is the first to go over the 222 F limit.",
+    "At mile 0.5, the truck is over the 30 mph limit.",
+    "At mile 0.6, the truck reaches the bottom at 35 mph.",
   ]
 }
 

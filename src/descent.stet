@@ -1,5 +1,6 @@
 // Drives one habit down the road, and tries a stop at every checked point.
 import ./habits { Action, Driver, Habit }
+import ./limits { DrumLimit, Limits, Sign }
 import ./motion { Course, Rig }
 import ./road { Miles }
 import ./stopping { Stop, try_stop }
@@ -16,6 +17,8 @@ pub type Incident =
   | low_air
   | springs_on
   | overspeed
+  | over_drum_limit(brake: Text, limit: DrumLimit)
+  | over_speed_limit(Sign)
 
 pub data Event { mile: Miles, mph: F64, incident: Incident }
 pub data Point { mile: Miles, rig: Rig, stop: Stop }
@@ -40,6 +43,26 @@ spec fn has_overspeed(events: [Event]) -> Bool {
 
 pub spec fn has_fade(events: [Event]) -> Bool {
   any event in events { event.incident is :first_fade(_) }
+}
+
+spec fn has_hot_drum(events: [Event]) -> Bool {
+  any event in events { event.incident is :over_drum_limit(_, _) }
+}
+
+spec fn is_recorded(events: [Event], incident: Incident) -> Bool {
+  any event in events { event.incident == incident }
+}
+
+spec fn breaks_drum_limit(rules: Limits, rig: Rig) -> Bool {
+  rules.drum_degrees is some(limit) and any drum in rig.drums { drum.degrees >= F64(limit) + 0.5 }
+}
+
+// Whether each limit that the truck is over at this moment is on the record.
+spec fn tells_of(events: [Event], rules: Limits, rig: Rig) -> Bool {
+  (if breaks_drum_limit(rules, rig) { has_hot_drum(events) })
+    and (if rules.sign_at(rig.feet) is some(sign) and sign.is_broken_at(rig.mph) {
+      is_recorded(events, :over_speed_limit(sign))
+    })
 }
 
 spec fn times(events: [Event], incident: Incident) -> Int {
@@ -111,6 +134,14 @@ pub fn drive(course: Course, habit: Habit) -> Run {
     if after.rig.drums.any(drum => drum.degrees > 500.0) { has_fade(result.events) }
   }
 
+  // So is a low air warning, and each limit that the truck is over, at the top or at any tick.
+  claim every Trip.step(after, _) returned _ {
+    if after.rig.air.is_low() { is_recorded(result.events, :low_air) }
+  }
+
+  claim tells_of(result.events, course.limits, result.points[0].rig)
+  claim every Trip.step(after, _) returned _ { tells_of(result.events, course.limits, after.rig) }
+
   // The truck is never faster or hotter than the run's peaks, at the top or at any tick.
   claim covers(result.peaks, result.points[0].rig)
   claim every Trip.step(after, _) returned _ { covers(result.peaks, after.rig) }
@@ -169,7 +200,7 @@ pub fn drive(course: Course, habit: Habit) -> Run {
 
     spec setting_off = trip.rig.ticks
     trip.follow_cues(course.truck, habit)
-    trip.watch()
+    trip.watch(course)
     prove if next == 0 { mile == 0 and has_reached(trip.rig, mile) }
     while trip.rig.feet < road.to_feet(mile) {
       invariant if next == 0 { has_reached(trip.rig, mile) and is_same_state(trip.rig, top) }
@@ -194,13 +225,13 @@ pub fn drive(course: Course, habit: Habit) -> Run {
 
       trip.step(course)
       if early_ending(trip.rig) is some(ending) {
-        trip.watch()
+        trip.watch(course)
         points.push(check_point(course, road.to_miles(trip.rig.feet), trip.rig))
         return Run { points, events: trip.events, ending, peaks: trip.peaks }
       }
 
       trip.follow_cues(course.truck, habit)
-      trip.watch()
+      trip.watch(course)
     }
 
     points.push(check_point(course, mile, trip.rig))
@@ -317,8 +348,40 @@ fn Trip.step(edit self, course: Course) {
   }
 }
 
-// Takes the readings for this moment.
-fn Trip.watch(edit self) { @peaks.raise_to(@rig) }
+// Takes the readings for this moment. It comes after the moment's cues, since a broken limit is
+// told last.
+fn Trip.watch(edit self, course: Course) {
+  claim tells_of(@events, course.limits, @rig)
+  claim begins_with(@events, old @events)
+
+  // Nothing is made up, and nothing is told twice.
+  claim every at, event in @events {
+    if at >= (old @events).size {
+      match event.incident {
+        :over_drum_limit(_, _) =>
+          breaks_drum_limit(course.limits, @rig) and not has_hot_drum(old @events)
+        :over_speed_limit(sign) => course.limits.sign_at(@rig.feet) == sign
+          and sign.is_broken_at(@rig.mph)
+          and not is_recorded(old @events, event.incident)
+        else => false
+      }
+    }
+  }
+
+  @peaks.raise_to(@rig)
+  if course.limits.drum_degrees is some(limit)
+      and @rig.drums.find_where(drum => limits.is_too_hot(drum.degrees, limit)) is some(at)
+      and not @events.any(event => event.incident is :over_drum_limit(_, _)) {
+    @note(:over_drum_limit(course.truck.brakes[at].name, limit))
+  }
+
+  // If this sign has been told of, that's among the latest events, so the search is from the end.
+  if course.limits.sign_at(@rig.feet) is some(sign)
+      and sign.is_broken_at(@rig.mph)
+      and @events.find_last_where(event => event.incident == :over_speed_limit(sign)) is none {
+    @note(:over_speed_limit(sign))
+  }
+}
 
 fn Peaks.raise_to(edit self, rig: Rig) {
   // A peak only rises, and only to a reading that the truck has.

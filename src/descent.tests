@@ -1,7 +1,7 @@
 import ./habits { Style }
 import ./road { Grade }
 import ./truck { Mph, TopMph }
-import ./samples { habit, high, hill, low, middle }
+import ./samples { habit, high, hill, low, middle, posted }
 
 fn Run.incidents(self) -> List<Incident> { @events.map(event => event.incident) }
 
@@ -178,6 +178,33 @@ test "the peaks take in the first moment and the last, but no trial stop" {
 
   runaway = drive(hill(2, 9), habit(middle, 30, [(0, :style(:no_brakes))]))
   expect runaway.ending == :engine_wrecked and runaway.peaks.mph == runaway.last_point().rig.mph
+}
+
+test "a limit that's broken only at the first moment, or only at the last, is recorded" {
+  sign = Sign { mile: 0, mph: 30 }
+  slowing = drive(
+    posted(hill(0.1, 6), [(0, 30)]),
+    habit(middle, 30.1, [(0, :shift(high)), (0, :style(:hold(20)))]),
+  )
+  expect slowing.incidents() == [:shifted(high), :over_speed_limit(sign)]
+
+  // The engine is wrecked on the tick that the truck reaches mile 0.4.
+  var course = posted(hill(0.25, 4), [(0.4, 30)])
+  course.road.extend(2, 9)
+  runaway = drive(course, habit(middle, 30, [(0, :style(:no_brakes))]))
+  expect runaway.incidents() == [:overspeed, :over_speed_limit(Sign { ..sign, mile: 0.4 })]
+}
+
+test "a trial stop breaks no limit" {
+  // A stop from 60 mph adds over 60 F, and the truck gains speed before its brakes bite.
+  course = posted(hill(0.01, 6), [(0, 60)], 200)
+  expect drive(course, habit(high, 60)).events.is_empty()
+}
+
+test "the drum that's named is the first over the limit, and not the first listed" {
+  var course = posted(hill(1, 6), [], 200)
+  course.truck.brakes[7].stroke = 1
+  expect drive(course, habit(middle, 35)).incidents() == [:over_drum_limit("b7", 200)]
 }
 
 // A made-up run, with a point at each whole mile.

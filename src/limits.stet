@@ -21,3 +21,36 @@ pub fn Limits.post(edit self, sign: Sign) {
 
   @signs.push(sign)
 }
+
+// The sign that's in force at `feet` from the top.
+pub fn Limits.sign_at(self, feet: F64) -> Sign? {
+  // It's a sign that the truck has reached, and the truck hasn't reached the next.
+  claim if result is some(in_force) {
+    any at, sign in @signs {
+      sign == in_force
+        and road.to_feet(sign.mile) <= feet
+        and (at == @signs.size - 1 or not road.to_feet(@signs[at + 1].mile) <= feet)
+    }
+  }
+
+  // There's no limit only before the first sign.
+  claim if result is none {
+    @signs.is_empty() or not road.to_feet(@signs[0].mile) <= feet
+  }
+
+  @signs[..@signs.partition_point(sign => road.to_feet(sign.mile) <= feet)].last()
+}
+
+// Speed is judged, and a top speed is printed, to the nearest tenth of a mph.
+pub fn judged_mph(mph: F64) -> F64 { (mph * 10.0).round() / 10.0 }
+
+pub fn Sign.is_broken_at(self, mph: F64) -> Bool {
+  // The margins leave the prover room for rounding.
+  claim if 0.0 <= mph <= F64(@mph) + 0.049 { not result }
+  claim if F64(@mph) + 0.051 <= mph <= 1000.0 { result }
+
+  judged_mph(mph) > F64(@mph)
+}
+
+// Heat is judged to the nearest degree.
+pub fn is_too_hot(degrees: F64, limit: DrumLimit) -> Bool { degrees >= F64(limit) + 0.5 }
