@@ -2,6 +2,7 @@
 import ./descent { Run }
 import ./habits { Cue, Habit }
 import ./motion { Course }
+import ./pace { Leg }
 import ./road { Miles }
 import ./stopping { try_stop }
 import ./truck { Gear, Mph }
@@ -17,17 +18,23 @@ pub data Advice {
   highest_without_fade: Trial?,
 }
 
-// A gear is driven at 90% of its top speed, which leaves room for what the truck gains before its
-// brakes bite.
-pub fn trial_mph(gear: Gear) -> Mph {
+// Signs apart, a gear is driven at 90% of its top speed, which leaves room for what the truck gains
+// before its brakes bite.
+fn trial_mph(gear: Gear) -> Mph {
   claim result * 10 <= gear.top_mph * 9 < result * 10 + 1
 
   (gear.top_mph * 9).div(10, :down)
 }
 
-fn trial_habit(gear: Gear) -> Habit {
+pub fn trial_legs(course: Course, gear: Gear) -> List<Leg> {
+  pace.legs(course.limits, trial_mph(gear))
+}
+
+fn trial_habit(course: Course, gear: Gear) -> Habit {
+  legs = trial_legs(course, gear)
   engine_brake = Cue { mile: 0, action: :engine_brake(true) }
-  Habit { name: gear.name, gear, mph: trial_mph(gear), cues: [engine_brake] }
+  holds = legs[1..].map(leg => Cue { mile: leg.mile, action: :style(:hold(leg.mph)) })
+  Habit { name: gear.name, gear, mph: legs[0].mph, cues: [engine_brake] + holds }
 }
 
 // The spec's rule: the truck gets down in this gear, and a full stop is possible at every checked
@@ -43,15 +50,16 @@ spec fn is_safe_and_cool(run: Run) -> Bool { is_safe(run) and not descent.has_fa
 pub fn advise(course: Course) -> Advice {
   // A recommended gear is a listed one, and is safe.
   claim if result.recommended is some(best) {
-    course.truck.gears.has(best.gear) and is_safe(descent.drive(course, trial_habit(best.gear)))
+    course.truck.gears.has(best.gear)
+      and is_safe(descent.drive(course, trial_habit(course, best.gear)))
   }
 
-  // Its trial starts at the printed speed, keeps that gear, and stops cleanly at each checked
-  // point.
+  // Its trial starts at the speed to hold at the top, keeps that gear, and stops cleanly at each
+  // checked point.
   claim if result.recommended is some(best) {
-    points = descent.drive(course, trial_habit(best.gear)).points
+    points = descent.drive(course, trial_habit(course, best.gear)).points
     points.map(point => point.mile) == course.road.checked_miles()
-      and identical(points[0].rig.mph, F64(trial_mph(best.gear)))
+      and identical(points[0].rig.mph, F64(pace.held_mph(course.limits, trial_mph(best.gear), 0)))
       and every point in points {
         point.rig.gear == best.gear and try_stop(course, point.rig) is :clean(_)
       }
@@ -59,7 +67,7 @@ pub fn advise(course: Course) -> Advice {
 
   // If any listed gear is safe, then it or a higher one is recommended.
   claim every gear in course.truck.gears {
-    if is_safe(descent.drive(course, trial_habit(gear))) {
+    if is_safe(descent.drive(course, trial_habit(course, gear))) {
       result.recommended is some(best) and gear.top_mph <= best.gear.top_mph
     }
   }
@@ -67,18 +75,18 @@ pub fn advise(course: Course) -> Advice {
   // The gear that's offered as having no fade is the highest listed one that's safe and has none.
   claim if result.highest_without_fade is some(cool) {
     course.truck.gears.has(cool.gear)
-      and is_safe_and_cool(descent.drive(course, trial_habit(cool.gear)))
+      and is_safe_and_cool(descent.drive(course, trial_habit(course, cool.gear)))
   }
 
   claim every gear in course.truck.gears {
-    if is_safe_and_cool(descent.drive(course, trial_habit(gear))) {
+    if is_safe_and_cool(descent.drive(course, trial_habit(course, gear))) {
       result.highest_without_fade is some(cool) and gear.top_mph <= cool.gear.top_mph
     }
   }
 
   // A recommended gear carries the warning if its drums fade.
   claim if result.recommended is some(best) {
-    best.has_faded == descent.has_fade(descent.drive(course, trial_habit(best.gear)).events)
+    best.has_faded == descent.has_fade(descent.drive(course, trial_habit(course, best.gear)).events)
   }
 
   trials = course.truck.gears.map(gear => try_gear(course, gear))
@@ -91,10 +99,11 @@ pub fn advise(course: Course) -> Advice {
 
 fn try_gear(course: Course, gear: Gear) -> Trial {
   claim result.gear == gear
-  claim (result.flaw is none) == is_safe(descent.drive(course, trial_habit(gear)))
-  claim result.has_faded == descent.has_fade(descent.drive(course, trial_habit(gear)).events)
+  claim (result.flaw is none) == is_safe(descent.drive(course, trial_habit(course, gear)))
+  claim result.has_faded
+    == descent.has_fade(descent.drive(course, trial_habit(course, gear)).events)
 
-  run = descent.drive(course, trial_habit(gear))
+  run = descent.drive(course, trial_habit(course, gear))
   Trial {
     gear,
     flaw: find_flaw(run),

@@ -1,5 +1,5 @@
 import ./road { Grade, Length }
-import ./samples { high, hill, low, middle }
+import ./samples { high, hill, low, middle, posted }
 import ./truck { Truck }
 
 fn recommended(course: Course) -> Gear? { advise(course).recommended?.gear }
@@ -20,8 +20,17 @@ test "the highest gear is the fastest, however they're listed" {
 }
 
 test "a gear is tried at 90% of its top speed, with the engine brake on" {
-  points = descent.drive(hill(0.3, 6), trial_habit(Gear { name: "odd", top_mph: 40.5 })).points
+  course = hill(0.3, 6)
+  points = descent.drive(course, trial_habit(course, Gear { name: "odd", top_mph: 40.5 })).points
   expect points.all(point => point.rig.is_engine_brake_on and point.rig.mph.is_near(36.4, 0.001))
+}
+
+test "a trial has slowed by a lower sign, and doesn't speed up before a higher one" {
+  course = posted(hill(1.5, 6), [(0, 35), (0.7, 25), (1, 55)])
+  speeds = descent.drive(course, trial_habit(course, middle)).points.map(point => point.rig.mph)
+  expect speeds[..=2].all(mph => mph.is_near(35.0, 0.001))
+  expect speeds[3..=10].all(mph => mph.is_near(25.0, 0.001))
+  expect speeds[11..].all(mph => mph.is_near(36.0, 0.001))
 }
 
 test "of two gears with one top speed, the first listed is recommended" {
@@ -66,7 +75,7 @@ test "a gear isn't recommended if it overspeeds only between checked points" {
   course.truck = Truck { ..course.truck, pounds: 290_000, engine_brake_hp: 0, gears: [crawler] }
   course.truck.brakes.truncate(4)
 
-  run = descent.drive(course, trial_habit(crawler))
+  run = descent.drive(course, trial_habit(course, crawler))
   expect run.ending == :bottom and run.points.all(point => point.stop is :clean(_))
   expect try_gear(course, crawler).flaw == :overspeeds(0.13)
   expect recommended(course) is none
@@ -85,7 +94,7 @@ test "a gear's hottest drum and its fade are reported, though the drums cool bef
   at_the_foot = try_gear(course, high)
   course.road.extend(10, 0)
 
-  bottom = descent.drive(course, trial_habit(high)).last_point().rig
+  bottom = descent.drive(course, trial_habit(course, high)).last_point().rig
   expect bottom.drums.all(drum => drum.degrees < 450.0)
   expect try_gear(course, high) == at_the_foot
   expect at_the_foot.has_faded and at_the_foot.hottest_degrees.is_near(612.0, 5.0)

@@ -7,6 +7,7 @@ import ./drums
 import ./lesson { Lesson }
 import ./limits { Limits }
 import ./motion { Course }
+import ./truck { Gear }
 import ./wording { heading, mile, paragraph, rounded, short }
 
 const caution = "This is a teaching model. Don't use it to plan a real descent."
@@ -18,7 +19,7 @@ pub fn render(lesson: Lesson) -> Text {
     sections.push(account.render(course, habit.name, descent.drive(course, habit)))
   }
 
-  sections.push(gear_choice(advice.advise(course)))
+  sections.push(gear_choice(course, advice.advise(course)))
   sections.push(paragraph(caution))
   sections.join("\n")
 }
@@ -51,7 +52,7 @@ fn list_limits(limits: Limits) -> Text {
   text
 }
 
-fn gear_choice(verdict: Advice) -> Text {
+fn gear_choice(course: Course, verdict: Advice) -> Text {
   var rows: List<List<Text>> = [["gear", "mph", "hottest F", "result"]]
   for trial in verdict.trials {
     result = if trial.flaw is some(flaw) {
@@ -64,18 +65,23 @@ fn gear_choice(verdict: Advice) -> Text {
 
     rows.push([
       trial.gear.name,
-      advice.trial_mph(trial.gear).text(),
+      held_speeds(course, trial.gear),
       rounded(trial.hottest_degrees),
       result,
     ])
   }
 
+  pace = if course.limits.signs.is_empty() {
+    "at a steady speed"
+  } else {
+    "within the speed limits"
+  }
+
   [
-    heading("Choosing a gear") + paragraph(
-      "Each gear is held all the way down, at a steady speed, with the engine brake on."
-    ),
+    heading("Choosing a gear")
+      + paragraph("Each gear is held all the way down, {pace}, with the engine brake on."),
     unicode.format_table(rows, [:right, :right, :right, :left]),
-    recommendation(verdict),
+    recommendation(course, verdict),
   ].join("\n")
 }
 
@@ -88,14 +94,14 @@ fn describe_flaw(flaw: Flaw) -> Text {
   }
 }
 
-fn recommendation(verdict: Advice) -> Text {
+fn recommendation(course: Course, verdict: Advice) -> Text {
   best = verdict.recommended
     else return paragraph("None of the listed gears works. No gear is recommended.")
-  headline = paragraph("Highest workable gear: {gear_and_speed(best)}.")
+  headline = paragraph("Highest workable gear: {gear_and_speed(course, best)}.")
   if not best.has_faded { return headline }
 
   alternative = if verdict.highest_without_fade is some(cooler) {
-    "The highest that works with no fade is gear {gear_and_speed(cooler)}."
+    "The highest that works with no fade is gear {gear_and_speed(course, cooler)}."
   } else {
     "No listed gear works without fade."
   }
@@ -103,6 +109,12 @@ fn recommendation(verdict: Advice) -> Text {
   headline + paragraph("Its drums fade, which leaves less for an emergency. {alternative}")
 }
 
-fn gear_and_speed(trial: Trial) -> Text {
-  "{trial.gear.name}, at {advice.trial_mph(trial.gear)} mph"
+fn gear_and_speed(course: Course, trial: Trial) -> Text {
+  "{trial.gear.name}, at {held_speeds(course, trial.gear)} mph"
+}
+
+fn held_speeds(course: Course, gear: Gear) -> Text {
+  speeds = advice.trial_legs(course, gear).map(leg => leg.mph).sorted()
+  (lowest, highest) = (speeds[0], speeds[speeds.size - 1])
+  if lowest == highest { "{lowest}" } else { "{lowest} to {highest}" }
 }

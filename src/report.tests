@@ -87,7 +87,7 @@ test "each gear's row says why it does or doesn't work" {
   fades = Trial { ..works, has_faded: true, hottest_degrees: 612.4 }
   flaws: List<Flaw> = [:no_stop(1), :stop_overspeeds(2), :overspeeds(3.5), :unfinished(0.04)]
   trials = [works, fades][..] + flaws.map(flaw => Trial { ..fades, flaw })
-  expect gear_choice(Advice { trials, recommended: fades, highest_without_fade: none })
+  expect gear_choice(hill(4, 6), Advice { trials, recommended: fades, highest_without_fade: none })
     .ends_with("""
       gear   mph  hottest F  result
          3  18.0        400  works
@@ -102,6 +102,14 @@ test "each gear's row says why it does or doesn't work" {
       fade.
 
       """)
+}
+
+test "a held speed that varies is given as its lowest and highest" {
+  course = posted(hill(10, 7), [(0, 20), (1, 40), (5, 35)])
+  text = gear_choice(course, advice.advise(course))
+  expect text.contains("held all the way down, within the speed limits, with")
+  expect text.contains("   low          18.0  ") and text.contains("middle  20.0 to 36.0  ")
+  expect text.contains("Highest workable gear: middle, at 20.0 to 36.0 mph.\n")
 }
 
 test "any run is checked wherever it went, and no more than a tick late" (sample: Sample) {
@@ -161,7 +169,8 @@ test "a student who follows the advice can always stop, and can't in the next ge
     engine brake on
     """
   parsed = lesson.parse(long_grade.utf8_lossy() + followers)
-  expect gear_choice(advice.advise(parsed.course)).contains("workable gear: 8, at 40.5 mph.")
+  expect gear_choice(parsed.course, advice.advise(parsed.course))
+    .contains("workable gear: 8, at 40.5 mph.")
 
   [follower, higher] = parsed.habits.last_items(2) else panic("two habits were added")
   points = descent.drive(parsed.course, follower).points
