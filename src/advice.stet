@@ -1,6 +1,7 @@
 // Judges each gear, and recommends the highest that works.
 import ./descent { Run }
 import ./habits { Cue, Habit }
+import ./limits { PostedMph }
 import ./motion { Course }
 import ./pace { Leg }
 import ./road { Miles }
@@ -8,7 +9,15 @@ import ./stopping { try_stop }
 import ./truck { Gear, Mph }
 
 // Why a gear doesn't work.
-pub type Flaw = no_stop(Miles) | stop_overspeeds(Miles) | overspeeds(Miles) | unfinished(Miles)
+pub type Flaw =
+  | no_stop(Miles)
+  | stop_overspeeds(Miles)
+  | overspeeds(Miles)
+  | unfinished(Miles)
+  | low_air(Miles)
+  | over_drum_limit(Miles)
+  | over_speed_limit(Miles)
+  | too_high(limit: PostedMph)
 
 pub data Trial { gear: Gear, flaw: Flaw?, has_faded: Bool, hottest_degrees: F64 }
 
@@ -45,13 +54,30 @@ spec fn is_safe(run: Run) -> Bool {
     and every event in run.events { event.incident is not :overspeed }
 }
 
-spec fn is_safe_and_cool(run: Run) -> Bool { is_safe(run) and not descent.has_fade(run.events) }
+// The school's rule: there's no low air warning, and no limit is broken.
+spec fn is_by_the_book(run: Run) -> Bool {
+  every event in run.events {
+    event.incident is not (:low_air | :over_drum_limit(_, _) | :over_speed_limit(_))
+  }
+}
+
+spec fn would_lug(course: Course, gear: Gear) -> Bool {
+  any sign in course.limits.signs { gear.top_mph.units > 2 * 10 * sign.mph }
+}
+
+spec fn works(course: Course, gear: Gear, run: Run) -> Bool {
+  is_safe(run) and is_by_the_book(run) and not would_lug(course, gear)
+}
+
+spec fn works_without_fade(course: Course, gear: Gear, run: Run) -> Bool {
+  works(course, gear, run) and not descent.has_fade(run.events)
+}
 
 pub fn advise(course: Course) -> Advice {
-  // A recommended gear is a listed one, and is safe.
+  // A recommended gear is a listed one, and works.
   claim if result.recommended is some(best) {
     course.truck.gears.has(best.gear)
-      and is_safe(descent.drive(course, trial_habit(course, best.gear)))
+      and works(course, best.gear, descent.drive(course, trial_habit(course, best.gear)))
   }
 
   // Its trial starts at the speed to hold at the top, keeps that gear, and stops cleanly at each
@@ -65,21 +91,25 @@ pub fn advise(course: Course) -> Advice {
       }
   }
 
-  // If any listed gear is safe, then it or a higher one is recommended.
+  // If any listed gear works, then it or a higher one is recommended.
   claim every gear in course.truck.gears {
-    if is_safe(descent.drive(course, trial_habit(course, gear))) {
+    if works(course, gear, descent.drive(course, trial_habit(course, gear))) {
       result.recommended is some(best) and gear.top_mph <= best.gear.top_mph
     }
   }
 
-  // The gear that's offered as having no fade is the highest listed one that's safe and has none.
+  // The gear that's offered as having no fade is the highest listed one that works and has none.
   claim if result.highest_without_fade is some(cool) {
     course.truck.gears.has(cool.gear)
-      and is_safe_and_cool(descent.drive(course, trial_habit(course, cool.gear)))
+      and works_without_fade(
+        course,
+        cool.gear,
+        descent.drive(course, trial_habit(course, cool.gear)),
+      )
   }
 
   claim every gear in course.truck.gears {
-    if is_safe_and_cool(descent.drive(course, trial_habit(course, gear))) {
+    if works_without_fade(course, gear, descent.drive(course, trial_habit(course, gear))) {
       result.highest_without_fade is some(cool) and gear.top_mph <= cool.gear.top_mph
     }
   }
@@ -99,21 +129,22 @@ pub fn advise(course: Course) -> Advice {
 
 fn try_gear(course: Course, gear: Gear) -> Trial {
   claim result.gear == gear
-  claim (result.flaw is none) == is_safe(descent.drive(course, trial_habit(course, gear)))
+  claim (result.flaw is none)
+    == works(course, gear, descent.drive(course, trial_habit(course, gear)))
   claim result.has_faded
     == descent.has_fade(descent.drive(course, trial_habit(course, gear)).events)
 
   run = descent.drive(course, trial_habit(course, gear))
   Trial {
     gear,
-    flaw: find_flaw(run),
+    flaw: find_flaw(run) else find_lugging(course, gear),
     has_faded: run.has_faded(),
     hottest_degrees: run.peaks.degrees,
   }
 }
 
 fn find_flaw(run: Run) -> Flaw? {
-  claim (result is none) == is_safe(run)
+  claim (result is none) == (is_safe(run) and is_by_the_book(run))
 
   for point in run.points {
     match point.stop {
@@ -128,7 +159,30 @@ fn find_flaw(run: Run) -> Flaw? {
     if event.incident is :overspeed { return :overspeeds(event.mile) }
   }
 
-  if run.ending is :bottom { none } else { :unfinished(run.last_point().mile) }
+  if run.ending is not :bottom { return :unfinished(run.last_point().mile) }
+
+  // These are ranked by their kind, and not by which happened first.
+  if run.events.first_where(event => event.incident is :low_air) is some(first) {
+    return :low_air(first.mile)
+  }
+
+  if run.events.first_where(event => event.incident is :over_drum_limit(_, _)) is some(first) {
+    return :over_drum_limit(first.mile)
+  }
+
+  if run.events.first_where(event => event.incident is :over_speed_limit(_)) is some(first) {
+    return :over_speed_limit(first.mile)
+  }
+
+  none
+}
+
+// The simulated engine never lugs, but a real one would at under half of the gear's top speed.
+fn find_lugging(course: Course, gear: Gear) -> Flaw? {
+  claim (result is not none) == would_lug(course, gear)
+
+  lowest = try course.limits.signs.min_by(sign => sign.mph)
+  if gear.top_mph > lowest.speed() * 2 { :too_high(lowest.mph) } else { none }
 }
 
 fn highest_workable(trials: [Trial]) -> Trial? {

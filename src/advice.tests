@@ -1,3 +1,5 @@
+import ./descent { Event, Incident }
+import ./limits { Sign }
 import ./road { Grade, Length }
 import ./samples { high, hill, low, middle, posted }
 import ./truck { Truck }
@@ -105,4 +107,63 @@ test "a workable gear that fades comes with one that doesn't" {
   expect advice.recommended is some(best) and best.gear == middle and best.has_faded
   expect advice.trials[1].hottest_degrees.is_near(620.0, 5.0)
   expect advice.highest_without_fade?.gear == low
+}
+
+test "a gear isn't recommended if its low air warning sounds, though the lesson has no limits" {
+  var course = hill(0.01, 8)
+  for at in 1..150 {
+    course.road.extend(0.01, if at % 2 == 0 { 8 } else { 0 })
+  }
+
+  expect try_gear(course, high).flaw is some(:low_air(_))
+  expect recommended(course) == middle
+}
+
+test "a gear is ruled out just when its hottest drum is over the drum limit" {
+  expect try_gear(hill(5, 7), high).hottest_degrees.round() == 565.0
+  expect recommended(posted(hill(5, 7), [], 565)) == high
+  expect recommended(posted(hill(5, 7), [], 564)) == middle
+}
+
+test "a gear isn't recommended if half a mile is too short to slow for a sign" {
+  var course = posted(hill(1.1, 0), [(1, 60)])
+  fastest = Gear { name: "fastest", top_mph: 120 }
+  course.truck.gears = [high, fastest]
+  course.truck.pounds = 40_000
+  course.truck.engine_brake_hp = 0
+  expect try_gear(course, fastest).flaw == :over_speed_limit(1)
+  expect recommended(course) == high
+}
+
+test "a gear may go up to twice the lowest limit, wherever that's posted, and no further" {
+  var course = posted(hill(1, 3), [(0, 55), (0.8, 20), (0.9, 55)])
+  course.truck.gears = [middle, Gear { name: "higher", top_mph: 40.1 }]
+  advice = advise(course)
+  expect advice.trials[1].flaw == :too_high(20)
+  expect advice.recommended?.gear == middle and advice.highest_without_fade?.gear == middle
+}
+
+test "a gear that's too high is told of any other flaw instead" {
+  expect try_gear(posted(hill(1, 7), [(0, 20)], 200), high).flaw is some(:over_drum_limit(_))
+}
+
+test "flaws are ranked by their kind, and each has the mile where it first happened" {
+  var run = descent.drive(hill(0.1, 3), samples.habit(middle, 30))
+  ranks: List<(Incident, Flaw)> = [
+    (:over_speed_limit(Sign { mile: 0, mph: 25 }), :over_speed_limit(0)),
+    (:over_drum_limit("b0", 200), :over_drum_limit(0.02)),
+    (:low_air, :low_air(0.04)),
+    (:overspeed, :overspeeds(0.06)),
+  ]
+  for (incident, flaw) in ranks {
+    for _ in 0..2 {
+      run.events.push(Event { mile: Miles.units(run.events.size), mph: 30.0, incident })
+    }
+
+    expect find_flaw(run) == flaw
+  }
+
+  run.events.truncate(6)
+  run.ending = :halted
+  expect find_flaw(run) == :unfinished(0.1)
 }

@@ -1,11 +1,14 @@
 // The limits that a lesson teaches to: the road's speed signs, and the school's drum limit.
 import ./road { Miles }
+import ./truck { Mph, Speed }
 
 pub type PostedMph = Int where 5 <= it <= 120
 pub type DrumLimit = Int where 200 <= it <= 1000
 
 // A sign applies from its mile until the next sign.
 pub data Sign { mile: Miles, mph: PostedMph }
+
+pub fn Sign.speed(self) -> Mph { Speed.units(@mph * 10) }
 
 pub type Limits { pub readonly signs: List<Sign> = [], pub drum_degrees: DrumLimit? = none }
   // The signs are in order from the top, and no two share a mile.

@@ -1,7 +1,7 @@
 // The speeds that a gear's trial holds, to keep to the signs.
 import ./limits { Limits }
 import ./road { Miles }
-import ./truck { Mph, Speed }
+import ./truck { Mph }
 
 // The driver starts slowing this far before a lower sign.
 const slowing_miles: Miles = 0.5
@@ -45,9 +45,7 @@ pub fn held_mph(rules: Limits, cruising_mph: Mph, mile: Miles) -> Mph {
   reached = rules.signs.partition_point(sign => sign.mile <= mile)
   in_range = rules.signs.partition_point(sign => sign.mile <= mile + slowing_miles)
   var lowest = cruising_mph
-  for at in max(reached - 1, 0)..in_range {
-    lowest = min(lowest, Speed.units(rules.signs[at].mph * 10))
-  }
+  for at in max(reached - 1, 0)..in_range { lowest = min(lowest, rules.signs[at].speed()) }
 
   lowest
 }

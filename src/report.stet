@@ -91,6 +91,10 @@ fn describe_flaw(flaw: Flaw) -> Text {
     :stop_overspeeds(at) => "a stop at {mile(at)} overspeeds the engine"
     :overspeeds(at) => "overspeeds the engine at {mile(at)}"
     :unfinished(at) => "doesn't get past {mile(at)}"
+    :low_air(at) => "low air at {mile(at)}"
+    :over_drum_limit(at) => "over the drum limit at {mile(at)}"
+    :over_speed_limit(at) => "over the speed limit at {mile(at)}"
+    :too_high(limit) => "too high for the {limit} mph limit"
   }
 }
 

@@ -51,7 +51,8 @@ test "any lesson gets a report, with one verdict and no broken number" (sample: 
   expect text.words().all(word => word == "-" or not word.starts_with("-"))
 }
 
-// Whether the printed account is of a truck that got down, always able to stop, with no overspeed.
+// Whether the printed account is of a truck that got down, always able to stop, with no overspeed
+// and no low air.
 fn reads_as_safe(course: Course, gear_name: Str, mph: Str) -> Bool {
   text = "habit Student\nstart in gear {gear_name} at {mph} mph\nengine brake on"
   student = script.parse_habits(course, lines.split(text))[0]
@@ -60,6 +61,7 @@ fn reads_as_safe(course: Course, gear_name: Str, mph: Str) -> Bool {
   story.contains("reaches the bottom")
     and story.contains("A stop is possible at every checked point")
     and not story.contains("over its limit")
+    and not story.contains("low air warning")
     and not run.points.any(point => point.stop is :overspeeding(_))
 }
 
@@ -85,7 +87,16 @@ test "each gear's row says why it does or doesn't work" {
   gear = Gear { name: "3", top_mph: 20 }
   works = Trial { gear, flaw: none, has_faded: false, hottest_degrees: 400.0 }
   fades = Trial { ..works, has_faded: true, hottest_degrees: 612.4 }
-  flaws: List<Flaw> = [:no_stop(1), :stop_overspeeds(2), :overspeeds(3.5), :unfinished(0.04)]
+  flaws: List<Flaw> = [
+    :no_stop(1),
+    :stop_overspeeds(2),
+    :overspeeds(3.5),
+    :unfinished(0.04),
+    :low_air(1.04),
+    :over_drum_limit(2.77),
+    :over_speed_limit(0),
+    :too_high(25),
+  ]
   trials = [works, fades][..] + flaws.map(flaw => Trial { ..fades, flaw })
   expect gear_choice(hill(4, 6), Advice { trials, recommended: fades, highest_without_fade: none })
     .ends_with("""
@@ -96,6 +107,10 @@ test "each gear's row says why it does or doesn't work" {
          3  18.0        612  a stop at mile 2 overspeeds the engine
          3  18.0        612  overspeeds the engine at mile 3.5
          3  18.0        612  doesn't get past mile 0.04
+         3  18.0        612  low air at mile 1.04
+         3  18.0        612  over the drum limit at mile 2.77
+         3  18.0        612  over the speed limit at mile 0
+         3  18.0        612  too high for the 25 mph limit
 
       Highest workable gear: 3, at 18.0 mph.
       Its drums fade, which leaves less for an emergency. No listed gear works without
