@@ -38,6 +38,7 @@ test "says so if no gear works, and recommends none" with scenarios {
     output = printed("road 0.5 miles 8% down\n{small_truck.replace("stroke 1.", "stroke 3.")}")
     expect output.contains("None of the listed gears works. No gear is recommended.")
     expect not output.contains("Highest") and output.contains("stroke: left, right.")
+    expect not output.contains("habit Recommended")
   })
 }
 

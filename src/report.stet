@@ -77,12 +77,14 @@ fn gear_choice(course: Course, verdict: Advice) -> Text {
     "within the speed limits"
   }
 
-  [
+  var parts: List<Text> = [
     heading("Choosing a gear")
       + paragraph("Each gear is held all the way down, {pace}, with the engine brake on."),
     unicode.format_table(rows, [:right, :right, :right, :left]),
     recommendation(course, verdict),
-  ].join("\n")
+  ]
+  if verdict.recommended is some(best) { parts.push(recommended_habit(course, best.gear)) }
+  parts.join("\n")
 }
 
 fn describe_flaw(flaw: Flaw) -> Text {
@@ -111,6 +113,17 @@ fn recommendation(course: Course, verdict: Advice) -> Text {
   }
 
   headline + paragraph("Its drums fade, which leaves less for an emergency. {alternative}")
+}
+
+// The gear's trial, as lines for a lesson. They aren't wrapped, so that they can be read back.
+fn recommended_habit(course: Course, gear: Gear) -> Text {
+  legs = advice.trial_legs(course, gear)
+  var text = paragraph("To see it driven, add these lines to the lesson:")
+  text.add("habit Recommended\n")
+  text.add("  start in gear {gear.name} at {legs[0].mph} mph\n")
+  text.add("  engine brake on\n")
+  for leg in legs[1..] { text.add("  at {mile(leg.mile)} hold {leg.mph} mph\n") }
+  text
 }
 
 fn gear_and_speed(course: Course, trial: Trial) -> Text {

@@ -116,6 +116,11 @@ test "each gear's row says why it does or doesn't work" {
       Its drums fade, which leaves less for an emergency. No listed gear works without
       fade.
 
+      To see it driven, add these lines to the lesson:
+      habit Recommended
+        start in gear 3 at 18.0 mph
+        engine brake on
+
       """)
 }
 
@@ -125,6 +130,16 @@ test "a held speed that varies is given as its lowest and highest" {
   expect text.contains("held all the way down, within the speed limits, with")
   expect text.contains("   low          18.0  ") and text.contains("middle  20.0 to 36.0  ")
   expect text.contains("Highest workable gear: middle, at 20.0 to 36.0 mph.\n")
+}
+
+test "the printed habit has a hold line only where the held speed changes" {
+  course = posted(hill(20, 3), [(0.3, 30), (0.8, 55), (1.2, 25), (10, 40), (12, 50)])
+  expect recommended_habit(course, samples.middle).lines()[2..] == [
+    "  start in gear middle at 30.0 mph",
+    "  engine brake on",
+    "  at mile 0.7 hold 25.0 mph",
+    "  at mile 10 hold 36.0 mph",
+  ]
 }
 
 test "any run is checked wherever it went, and no more than a tick late" (sample: Sample) {
