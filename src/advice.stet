@@ -8,7 +8,7 @@ import ./road { Miles }
 import ./stopping { try_stop }
 import ./truck { Gear, Mph }
 
-// Why a gear doesn't work.
+// Why a gear or a habit doesn't work.
 pub type Flaw =
   | no_stop(Miles)
   | stop_overspeeds(Miles)
@@ -143,7 +143,8 @@ fn try_gear(course: Course, gear: Gear) -> Trial {
   }
 }
 
-fn find_flaw(run: Run) -> Flaw? {
+// Judges any run, whether it's a gear's trial or a habit's.
+pub fn find_flaw(run: Run) -> Flaw? {
   claim (result is none) == (is_safe(run) and is_by_the_book(run))
 
   for point in run.points {

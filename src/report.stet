@@ -2,7 +2,7 @@
 import unicode
 import ./account
 import ./advice { Advice, Flaw, Trial }
-import ./descent
+import ./descent { Run }
 import ./drums
 import ./lesson { Lesson }
 import ./limits { Limits }
@@ -10,15 +10,21 @@ import ./motion { Course }
 import ./truck { Gear }
 import ./wording { heading, mile, paragraph, rounded, short }
 
+type Minutes = Decimal(1)
+
 const caution = "This is a teaching model. Don't use it to plan a real descent."
 
 pub fn render(lesson: Lesson) -> Text {
   course = lesson.course
   var sections: List<Text> = [introduction(course)]
+  var habit_rows = List<List<Text>>()
   for habit in lesson.habits {
-    sections.push(account.render(course, habit.name, descent.drive(course, habit)))
+    run = descent.drive(course, habit)
+    sections.push(account.render(course, habit.name, run))
+    habit_rows.push(habit_row(habit.name, run))
   }
 
+  if not habit_rows.is_empty() { sections.push(comparison(habit_rows)) }
   sections.push(gear_choice(course, advice.advise(course)))
   sections.push(paragraph(caution))
   sections.join("\n")
@@ -52,22 +58,32 @@ fn list_limits(limits: Limits) -> Text {
   text
 }
 
+fn comparison(rows: [List<Text>]) -> Text {
+  header: List<Text> = ["habit", "minutes", "top mph", "hottest F", "result"]
+  heading("Comparing the habits")
+    + unicode.format_table([header] + rows, [:left, :right, :right, :right, :left])
+}
+
+fn habit_row(name: Str, run: Run) -> List<Text> {
+  minutes = Minutes.from_ratio(run.last_point().rig.ticks, 60 * motion.ticks_per_second, :half_up)
+    else panic("a run's time fits in Minutes")
+  [
+    name,
+    minutes.text(),
+    limits.judged_mph(run.peaks.mph).to_fixed(1),
+    rounded(run.peaks.degrees),
+    describe_result(advice.find_flaw(run), run.has_faded()),
+  ]
+}
+
 fn gear_choice(course: Course, verdict: Advice) -> Text {
   var rows: List<List<Text>> = [["gear", "mph", "hottest F", "result"]]
   for trial in verdict.trials {
-    result = if trial.flaw is some(flaw) {
-      describe_flaw(flaw)
-    } else if trial.has_faded {
-      "works, but the drums fade"
-    } else {
-      "works"
-    }
-
     rows.push([
       trial.gear.name,
       held_speeds(course, trial.gear),
       rounded(trial.hottest_degrees),
-      result,
+      describe_result(trial.flaw, trial.has_faded),
     ])
   }
 
@@ -85,6 +101,11 @@ fn gear_choice(course: Course, verdict: Advice) -> Text {
   ]
   if verdict.recommended is some(best) { parts.push(recommended_habit(course, best.gear)) }
   parts.join("\n")
+}
+
+fn describe_result(flaw: Flaw?, has_faded: Bool) -> Text {
+  if flaw is some(reason) { return describe_flaw(reason) }
+  if has_faded { "works, but the drums fade" } else { "works" }
 }
 
 fn describe_flaw(flaw: Flaw) -> Text {

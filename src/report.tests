@@ -1,6 +1,6 @@
 // These tests take whole lessons from their text to their report.
 import ./drums { Stroke }
-import ./habits { PedalPsi }
+import ./habits { Habit, PedalPsi }
 import ./lines
 import ./road { Grade }
 import ./samples { hill, posted }
@@ -140,6 +140,26 @@ test "the printed habit has a hold line only where the held speed changes" {
     "  at mile 0.7 hold 25.0 mph",
     "  at mile 10 hold 36.0 mph",
   ]
+}
+
+test "the habits are compared in order, and a wrecked engine doesn't read as a pass" {
+  habits = [
+    Habit { ..samples.habit(samples.middle, 30, [(0, :style(:no_brakes))]), name: "Coasts" },
+    Habit { ..samples.habit(samples.high, 20), name: "Lugs" },
+    Habit { ..samples.habit(samples.high, 20.1), name: "Just over" },
+  ]
+  text = render(Lesson { course: posted(hill(3, 7), [(0, 20)]), habits })
+  expect text.contains("""
+    Comparing the habits
+    ====================
+    habit      minutes  top mph  hottest F  result
+    Coasts         0.4     60.0        150  a stop at mile 0.1 overspeeds the engine
+    Lugs           9.0     20.0        583  works, but the drums fade
+    Just over      9.0     20.1        583  over the speed limit at mile 0
+
+    Choosing a gear
+    """)
+  expect not render(Lesson { course: hill(0.1, 3), habits: [] }).contains("Comparing")
 }
 
 test "any run is checked wherever it went, and no more than a tick late" (sample: Sample) {
