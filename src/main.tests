@@ -65,3 +65,29 @@ test "a lesson that can't be used gets a message, an exit code and no output" wi
     expect run_command("").exit_code == 2
   })
 }
+
+// Each NAME.lesson has its whole report in NAME.report.
+const cases = embed "../test/cases/"
+
+fn case_file(wanted: Str) -> Text {
+  (_, bytes) = cases.first_where(((name, _)) => name == wanted) else panic("there's such a case")
+  bytes.utf8_lossy()
+}
+
+test "the owner's cases get their exact reports" with scenarios {
+  name = each("drum-limit", "three-habits", "lugging", "just-over", "no-limits", "low-air")
+  with_tool(() => {
+    expect printed(case_file("{name}.lesson")) == case_file("{name}.report")
+  })
+}
+
+test "a sign at the bottom, or out of order, is a mistake at its line" with scenarios {
+  (first, second) = each(("", " from mile 2"), (" from mile 1", " from mile 0.5"))
+  setup = case_file("lugging.lesson").lines().filter(line => not line.starts_with("speed"))
+  one_gear = setup.filter(line => not line.starts_with("gear 6") and not line.starts_with("gear 7"))
+  signs = "speed limit 45 mph{first}\nspeed limit 30 mph{second}\n"
+  with_tool(() => {
+    outcome = run_command("-", input: "{one_gear.join("\n")}\n{signs}")
+    expect outcome.exit_code == 1 and outcome.stdout == "" and outcome.stderr.contains("line 12:")
+  })
+}

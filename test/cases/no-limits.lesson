@@ -1,0 +1,17 @@
+road 1 miles 6% down
+weight 33000 lb
+engine limit 2100 rpm
+engine brake 100 hp
+stop within 1000 ft
+gear 3 up to 15 mph
+gear 5 up to 36 mph
+brake 1L stroke 1.5 in
+brake 1R stroke 1.6 in
+brake 2L stroke 1.25 in
+brake 2R stroke 2.25 in
+habit Coasts
+start in gear 5 at 30 mph
+no brakes
+habit Fans
+start in gear 5 at 30 mph
+fan at 30 mph
