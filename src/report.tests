@@ -1,8 +1,10 @@
 // These tests take whole lessons from their text to their report.
 import ./drums { Stroke }
-import ./habits { Habit, PedalPsi }
+import ./habits { Driver, Habit, PedalPsi }
+import ./limits { PostedMph }
 import ./lines
-import ./road { Grade }
+import ./motion { Rig }
+import ./road { Grade, Miles }
 import ./samples { hill, posted }
 import ./script
 import ./truck { Gear, Horsepower, Mph, Pounds, Speed, TopMph }
@@ -180,6 +182,112 @@ test "any run is checked wherever it went, and no more than a tick late" (sample
   // Even a runaway goes under 27 ft in a tick.
   for point in run.points[..run.points.size - 1] {
     expect -0.001 < point.rig.feet - F64(point.mile.units) * 52.8 < 27.0
+  }
+}
+
+type Tenths = Int where 1 <= it <= 6
+type Gap = Int where 1 <= it <= 50
+type Slope = Int where 0 <= it <= 9
+type Cruise = Int where 15 <= it <= 60
+type LowDrumLimit = Int where 200 <= it <= 350
+
+// A likely truck on a short road with limits, so that some gears and habits work and some don't.
+type School {
+  stretches: [(Tenths, Slope); 3],
+  signs: [(Gap, PostedMph); 3],
+  drum_limit: LowDrumLimit?,
+  mph: Cruise,
+  move: Move,
+}
+
+fn School.lesson_text(self) -> Text {
+  var text = "weight 33,000 lb\nengine limit 2100 rpm\nengine brake 50 hp\n"
+  for (length, slope) in @stretches { text.add("road 0.{length} miles {slope}% down\n") }
+  for at, top in [10, 24, 40, 65] { text.add("gear {at} up to {top} mph\n") }
+  for at, stroke in ["1.6", "1.25", "2.25"] { text.add("brake {at} stroke {stroke} in\n") }
+  if @drum_limit is some(degrees) { text.add("drum limit {degrees} F\n") }
+
+  var place = -1
+  for (gap, mph) in @signs {
+    place += gap
+    if place < 10 * @stretches.sum(((length, _)) => length) {
+      text.add("speed limit {mph} mph from mile {Miles.units(place)}\n")
+    }
+  }
+
+  text + "habit Any\nstart in gear 3 at {@mph} mph\nat mile 0.1 {@move.line()}\n"
+}
+
+// The words of the row that begins with `name`, in the table under `title`.
+fn row_in(text: Str, title: Str, name: Str) -> List<Text> {
+  below = text.cut_text(title).1 else panic("the report has that table")
+  row = below.lines().first_where(line => line.words().first() == name) else panic("it has a row")
+  row.words().map(word => "{word}")
+}
+
+fn with_printed_habit(lesson_text: Str) -> Text? {
+  printed = try render(lesson.parse(lesson_text)).cut_text("add these lines to the lesson:\n").1
+  lesson_text + printed.cut_text("\n\n").0
+}
+
+test "the printed habit gets the recommended gear's hottest F and result" (school: School) {
+  extended = with_printed_habit(school.lesson_text()) else return
+  parsed = lesson.parse(extended)
+  text = render(parsed)
+  gear_name = parsed.habits[1].gear.name
+  expect text.contains("Highest workable gear: {gear_name}, ")
+
+  verdict = row_in(text, "Comparing the habits", "Recommended")[3..].join(" ")
+  expect row_in(text, "Choosing a gear", gear_name).join(" ").ends_with(" {verdict}")
+  expect verdict.contains("works")
+}
+
+// Drives a habit to the bottom with none of descent's or limits' code. It gives the top speed and
+// the hottest drum, as they'd be printed, and whether a limit was broken or the air ran low.
+fn replay(course: Course, habit: Habit) -> (Text, Text, Bool) {
+  var rig = Rig(course.truck, habit.gear, F64(habit.mph)), driver = Driver(:hold(habit.mph))
+  var cues = habit.cues[..], top = 0.0, hottest = 0.0, is_at_fault = false
+  loop {
+    top = max(top, rig.mph)
+    for drum in rig.drums { hottest = max(hottest, drum.degrees) }
+    sign = course.limits.signs.last_where(posting => F64(posting.mile) * 5280.0 <= rig.feet)
+    if sign is some(last) and rig.mph > F64(last.mph) + 0.05 { is_at_fault = true }
+    if course.limits.drum_degrees is some(limit) and hottest.round() > F64(limit) {
+      is_at_fault = true
+    }
+
+    if rig.air.tank_psi < 60.0 { is_at_fault = true }
+    if rig.feet >= F64(course.road.length()) * 5280.0 { break }
+
+    while cues.first() is some(cue) and F64(cue.mile) * 5280.0 <= rig.feet {
+      match cue.action {
+        :style(style) => driver = Driver(style)
+        :engine_brake(is_on) => rig.is_engine_brake_on = is_on
+        :shift(gear) => if not course.truck.overspeeds(gear, rig.mph) { rig.gear = gear }
+      }
+
+      cues = cues[1..]
+    }
+
+    rig.step(course, driver.pedals(course, rig))
+  }
+
+  (top.to_fixed(1), hottest.to_fixed(0), is_at_fault)
+}
+
+test "a habit, the recommended one included, works only if no moment of it is at fault" (
+  school: School,
+) {
+  text = school.lesson_text()
+  parsed = lesson.parse(with_printed_habit(text) else text)
+  for habit in parsed.habits {
+    run = descent.drive(parsed.course, habit)
+    [_, _, top, hottest, result] = habit_row(habit.name, run) else panic("a row has five cells")
+    if result.starts_with("works")
+        or result.starts_with("over the")
+        or result.starts_with("low air") {
+      expect (top, hottest, not result.starts_with("works")) == replay(parsed.course, habit)
+    }
   }
 }
 
