@@ -6,6 +6,12 @@ road 4 miles 6% down
 road 4 miles 7% down
 road 1 mile 4% down
 
+# The road's signs, and the school's limit for any drum.
+speed limit 45 mph
+speed limit 35 mph from mile 5
+speed limit 45 mph from mile 9
+drum limit 450 F
+
 weight 80,000 lb
 engine limit 2100 rpm
 engine brake 240 hp

@@ -1,7 +1,7 @@
 // These tests take whole lessons from their text to their report.
 import ./drums { Stroke }
 import ./habits { Driver, Habit, PedalPsi }
-import ./limits { PostedMph }
+import ./limits { Limits, PostedMph }
 import ./lines
 import ./motion { Rig }
 import ./road { Grade, Miles }
@@ -317,7 +317,7 @@ test "the opening lists the limits that the lesson has" {
 
 const long_grade: [u8] = embed "../lessons/long-grade.txt"
 
-test "a student who follows the advice can always stop, and can't in the next gear up" {
+test "with no limits, a student who follows the advice can always stop, and can't in the next gear up" {
   followers = """
     habit Follows the advice
     start in gear 8 at 40.5 mph
@@ -326,7 +326,8 @@ test "a student who follows the advice can always stop, and can't in the next ge
     start in gear 9 at 54.9 mph
     engine brake on
     """
-  parsed = lesson.parse(long_grade.utf8_lossy() + followers)
+  var parsed = lesson.parse(long_grade.utf8_lossy() + followers)
+  parsed.course.limits = Limits()
   expect gear_choice(parsed.course, advice.advise(parsed.course))
     .contains("workable gear: 8, at 40.5 mph.")
 
@@ -335,6 +336,13 @@ test "a student who follows the advice can always stop, and can't in the next ge
   expect points.size == 101
   expect points.all(point => point.stop is :clean(_) and point.rig.mph <= 45.0)
   expect not descent.drive(parsed.course, higher).spans_without_stop().is_empty()
+}
+
+test "the sample's limits bring its advice down to a gear with cool drums" {
+  text = render(lesson.parse(long_grade.utf8_lossy()))
+  expect text.contains("Highest workable gear: 6, at 21.6 mph.\n\nTo see it driven")
+  expect row_in(text, "Choosing a gear", "7").join(" ").contains(" 598 over the drum limit at ")
+  expect row_in(text, "Comparing the habits", "Gears").last() == "works"
 }
 
 test "the sample's runaway is told as README.md shows it" {
