@@ -45,6 +45,10 @@ pub spec fn has_fade(events: [Event]) -> Bool {
   any event in events { event.incident is :first_fade(_) }
 }
 
+spec fn has_low_air(events: [Event]) -> Bool {
+  any event in events { event.incident is :low_air }
+}
+
 spec fn has_hot_drum(events: [Event]) -> Bool {
   any event in events { event.incident is :over_drum_limit(_, _) }
 }
@@ -63,6 +67,12 @@ spec fn tells_of(events: [Event], rules: Limits, rig: Rig) -> Bool {
     and (if rules.sign_at(rig.feet) is some(sign) and sign.is_broken_at(rig.mph) {
       is_recorded(events, :over_speed_limit(sign))
     })
+}
+
+spec fn accounts_for(events: [Event], peaks: Peaks, rules: Limits, rig: Rig) -> Bool {
+  opaque
+
+  tells_of(events, rules, rig) and covers(peaks, rig)
 }
 
 spec fn times(events: [Event], incident: Incident) -> Int {
@@ -117,8 +127,9 @@ pub fn drive(course: Course, habit: Habit) -> Run {
 
   // Each stop was tried on the tick that the truck got there, with the speed, heat and air that it
   // had. The truck goes no further than the last point.
+  spec top = Rig(course.truck, habit.gear, F64(habit.mph))
   claim every point in result.points { point.stop == try_stop(course, point.rig) }
-  claim is_same_state(result.points[0].rig, Rig(course.truck, habit.gear, F64(habit.mph)))
+  claim is_same_state(result.points[0].rig, top)
   claim every Trip.step(after, _) returned _ {
     are_true_to(result.points, checked, after.rig)
       and is_no_later(after.rig, result.points[last].rig)
@@ -134,17 +145,17 @@ pub fn drive(course: Course, habit: Habit) -> Run {
     if after.rig.drums.any(drum => drum.degrees > 500.0) { has_fade(result.events) }
   }
 
-  // So is a low air warning, and each limit that the truck is over, at the top or at any tick.
+  // So is a low air warning.
   claim every Trip.step(after, _) returned _ {
-    if after.rig.air.is_low() { is_recorded(result.events, :low_air) }
+    if after.rig.air.is_low() { has_low_air(result.events) }
   }
 
-  claim tells_of(result.events, course.limits, result.points[0].rig)
-  claim every Trip.step(after, _) returned _ { tells_of(result.events, course.limits, after.rig) }
-
-  // The truck is never faster or hotter than the run's peaks, at the top or at any tick.
-  claim covers(result.peaks, result.points[0].rig)
-  claim every Trip.step(after, _) returned _ { covers(result.peaks, after.rig) }
+  // At the top and at every tick, any limit that the truck is over is recorded, and it's no faster
+  // or hotter than the run's peaks.
+  claim accounts_for(result.events, result.peaks, course.limits, top)
+  claim every Trip.step(after, _) returned _ {
+    accounts_for(result.events, result.peaks, course.limits, after.rig)
+  }
 
   // Nothing that a tick has recorded is dropped or changed.
   claim every Trip.step(after, _) returned _ { begins_with(result.events, after.events) }
@@ -168,9 +179,10 @@ pub fn drive(course: Course, habit: Habit) -> Run {
     driver: Driver(:hold(habit.mph)),
   }
 
-  spec top = trip.rig
+  prove identical(trip.rig, top)
   var points = List<Point>()
   miles = course.road.checked_miles()
+  prove miles.size > 0 and miles[0] == 0
   for next, mile in miles {
     invariant points.size == next
     invariant if next == 0 { is_same_state(trip.rig, top) }
@@ -197,11 +209,23 @@ pub fn drive(course: Course, habit: Habit) -> Run {
 
     invariant if course.truck.overspeeds(trip.rig.gear, trip.rig.mph) { has_overspeed(trip.events) }
     invariant every Trip.step(after, _) returned _ { begins_with(trip.events, after.events) }
+    invariant if trip.rig.air.is_low() { has_low_air(trip.events) }
+    invariant every Trip.step(after, _) returned _ {
+      if after.rig.air.is_low() { has_low_air(trip.events) }
+    }
 
+    invariant every Trip.step(after, _) returned _ {
+      accounts_for(trip.events, trip.peaks, course.limits, after.rig)
+    }
+
+    invariant if next > 0 { accounts_for(trip.events, trip.peaks, course.limits, top) }
+
+    prove if next == 0 { mile == 0 }
+    prove if next == 0 { has_reached(trip.rig, mile) }
     spec setting_off = trip.rig.ticks
     trip.follow_cues(course.truck, habit)
     trip.watch(course)
-    prove if next == 0 { mile == 0 and has_reached(trip.rig, mile) }
+    prove if next == 0 { has_reached(trip.rig, mile) }
     while trip.rig.feet < road.to_feet(mile) {
       invariant if next == 0 { has_reached(trip.rig, mile) and is_same_state(trip.rig, top) }
       invariant if habit.uses_only(course.truck.gears) { course.truck.gears.has(trip.rig.gear) }
@@ -222,6 +246,16 @@ pub fn drive(course: Course, habit: Habit) -> Run {
       }
 
       invariant every Trip.step(after, _) returned _ { begins_with(trip.events, after.events) }
+      invariant if trip.rig.air.is_low() { has_low_air(trip.events) }
+      invariant every Trip.step(after, _) returned _ {
+        if after.rig.air.is_low() { has_low_air(trip.events) }
+      }
+
+      invariant every Trip.step(after, _) returned _ {
+        accounts_for(trip.events, trip.peaks, course.limits, after.rig)
+      }
+
+      invariant accounts_for(trip.events, trip.peaks, course.limits, top)
 
       trip.step(course)
       if early_ending(trip.rig) is some(ending) {
@@ -272,6 +306,12 @@ fn Trip.follow_cues(edit self, truck: Truck, habit: Habit) {
   claim begins_with(@events, old @events)
   claim has_overspeed(@events) == has_overspeed(old @events)
   claim has_fade(@events) == has_fade(old @events)
+  claim has_low_air(@events) == has_low_air(old @events)
+  claim every rules: Limits, rig: Rig {
+    if accounts_for(old @events, old @peaks, rules, rig) {
+      accounts_for(@events, @peaks, rules, rig)
+    }
+  }
 
   // No cue is followed before its mile, and the next one isn't due yet.
   claim every at, cue in habit.cues {
@@ -318,6 +358,15 @@ fn Trip.step(edit self, course: Course) {
   claim @rig.gear == old @rig.gear and @rig.ticks == old @rig.ticks + 1
 
   claim begins_with(@events, old @events)
+  claim every rules: Limits, rig: Rig {
+    if accounts_for(old @events, old @peaks, rules, rig) {
+      accounts_for(@events, @peaks, rules, rig)
+    }
+  }
+
+  // No warning is missed, forgotten or made up.
+  claim has_low_air(@events)
+    == (has_low_air(old @events) or (@rig.air.is_low() and not (old @rig.air).is_low()))
 
   // No overspeed is missed, forgotten or made up.
   spec was_over = course.truck.overspeeds(old @rig.gear, old @rig.mph)
@@ -351,8 +400,21 @@ fn Trip.step(edit self, course: Course) {
 // Takes the readings for this moment. It comes after the moment's cues, since a broken limit is
 // told last.
 fn Trip.watch(edit self, course: Course) {
-  claim tells_of(@events, course.limits, @rig)
+  claim every rig: Rig {
+    if is_same_state(@rig, rig) { accounts_for(@events, @peaks, course.limits, rig) }
+  }
+
+  // It leaves the truck alone, and takes nothing off the record.
+  claim identical(@rig, old @rig)
   claim begins_with(@events, old @events)
+  claim has_overspeed(@events) == has_overspeed(old @events)
+  claim has_fade(@events) == has_fade(old @events)
+  claim has_low_air(@events) == has_low_air(old @events)
+  claim every rules: Limits, rig: Rig {
+    if accounts_for(old @events, old @peaks, rules, rig) {
+      accounts_for(@events, @peaks, rules, rig)
+    }
+  }
 
   // Nothing is made up, and nothing is told twice.
   claim every at, event in @events {

@@ -45,14 +45,23 @@ pub fn Limits.sign_at(self, feet: F64) -> Sign? {
 }
 
 // Speed is judged, and a top speed is printed, to the nearest tenth of a mph.
-pub fn judged_mph(mph: F64) -> F64 { (mph * 10.0).round() / 10.0 }
+fn in_tenths(mph: F64) -> F64 { (mph * 10.0).round() }
+
+pub fn judged_mph(mph: F64) -> F64 { in_tenths(mph) / 10.0 }
 
 pub fn Sign.is_broken_at(self, mph: F64) -> Bool {
   // The margins leave the prover room for rounding.
   claim if 0.0 <= mph <= F64(@mph) + 0.049 { not result }
   claim if F64(@mph) + 0.051 <= mph <= 1000.0 { result }
 
-  judged_mph(mph) > F64(@mph)
+  spec tenths = (mph * 10.0).round().to_int_clamped(0, 20_000)
+  prove if 0.0 <= mph <= F64(@mph) + 0.049 {
+    F64(tenths) == (mph * 10.0).round() and tenths <= @mph * 10
+  } by {
+    prove 0.0 <= mph * 10.0 <= F64(@mph * 10) + 0.495
+  }
+
+  in_tenths(mph) > F64(@mph * 10)
 }
 
 // Heat is judged to the nearest degree.
