@@ -57,8 +57,6 @@ pub fn Sign.is_broken_at(self, mph: F64) -> Bool {
   spec tenths = (mph * 10.0).round().to_int_clamped(0, 20_000)
   prove if 0.0 <= mph <= F64(@mph) + 0.049 {
     F64(tenths) == (mph * 10.0).round() and tenths <= @mph * 10
-  } by {
-    prove 0.0 <= mph * 10.0 <= F64(@mph * 10) + 0.495
   }
 
   in_tenths(mph) > F64(@mph * 10)

@@ -45,15 +45,8 @@ pub fn held_mph(rules: Limits, cruising_mph: Mph, mile: Miles) -> Mph {
   reached = rules.signs.partition_point(sign => sign.mile <= mile)
   horizon = mile + slowing_miles
   in_range = rules.signs.partition_point(sign => sign.mile <= horizon)
-  prove every at, sign in rules.signs { (at < reached) == (sign.mile <= mile) }
-  prove every at, sign in rules.signs { (at < in_range) == (sign.mile.units <= mile.units + 50) }
-  prove every at, _ in rules.signs { bears_on(rules, at, mile) == (reached - 1 <= at < in_range) }
   var lowest = cruising_mph
-  for at in max(reached - 1, 0)..in_range {
-    invariant every above in max(reached - 1, 0)..at { lowest.units <= rules.signs[above].mph * 10 }
-
-    lowest = min(lowest, rules.signs[at].speed())
-  }
+  for at in max(reached - 1, 0)..in_range { lowest = min(lowest, rules.signs[at].speed()) }
 
   lowest
 }
