@@ -1,17 +1,19 @@
 # Notes
 
 ## Open questions about the spec
-None.
+- **Is the earlier marker right when a later one is nearer?** The markers ticket asks for the marker nearest to the last point to stop. But a marker past that point is at or past the place where the stop is lost, so naming it would break rule 4. Take a last point at mile 5.2, no stop from mile 5.3, and markers every 2 miles: the nearest is mile 6, where the truck can't stop. Rule 4 is kept, and the account names mile 4. That can be up to a whole spacing early.
 
 ## Rules that must always hold
 1. I'm never told to use a gear unless the truck could make a full stop at every checked point, without overspeeding the engine.
 2. I'm given the highest gear that works. If none works, the lesson says so and recommends none.
 3. The truck is always in exactly one of the gears that I listed.
-4. The "last point to stop" is never too late: the truck could stop there, and at every checked point before it.
+4. The "last point to stop" is never too late: the truck could stop there, and at every checked point before it. That goes for a marker that's named as the last point, too.
 5. A hotter or slacker brake never grips better, and the work that it drops goes to the others.
 6. Nothing comes free: the drums take all the energy that the brakes remove, and the brakes never get more pressure than the tanks hold.
 7. No gear is recommended, and no habit is said to work, if its run broke a limit or sounded the low air warning at any moment.
 8. The printed habit, added to the same lesson, gets the same hottest F and result as the recommended gear.
+9. A lesson without markers prints exactly what it did before markers were added.
+10. Markers change no run, table, result or recommendation.
 
 ## Other rules
 - A sign applies from its mile until the next sign, and there's no speed limit before the first.
@@ -30,6 +32,8 @@ None.
 - Fade alone rules nothing out. The lesson warns of it, and names the highest workable gear that has none. The printed habit is still the recommended gear's.
 - A climb rules a gear out if the truck stalls there, since a trial never shifts and every engine has 450 hp.
 - The "last point" to stop is the last one before a stop is first lost, even if it comes back on gentler road. Every part of the road with no stop is listed too.
+- With markers, a habit that loses its stop partway down has its last point given as the last marker at or before it, with the distance and any overspeeding of the stop tried there. The sentence has no marker if the truck can stop at every checked point, or can't at the top. The places with no stop keep their exact miles.
+- The message for an unknown line lists every kind of setup line but `markers`, because of rule 9. A miswritten line that begins with `markers` gets its own example.
 - A refused shift leaves the truck in its gear, and never in neutral.
 - The highest gear is the one with the highest top speed, whatever its name or its place in the list. Of two with the same top speed, the first listed is recommended.
 - A run ends early if the truck falls below 1 mph, or if its engine passes one and a half times its limit and is wrecked. A stop is tried there too.
