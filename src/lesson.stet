@@ -3,6 +3,7 @@ import ./drums { Inches }
 import ./habits { Habit }
 import ./limits { Limits, Sign }
 import ./lines { Line, Mistake }
+import ./markers { Gap, Spacing }
 import ./motion { Course, Room }
 import ./road { Grade, Miles, Percent, Road }
 import ./script
@@ -26,7 +27,11 @@ const setup_examples: List<Text> = [
   "drum limit 450 F",
 ]
 
-pub data Lesson { course: Course, habits: List<Habit> }
+// This isn't listed with the others, so that a lesson without markers is never told of them.
+const markers_example = "markers every 0.5 miles"
+
+// The markers are no part of the course, so no run or trial can depend on them.
+pub data Lesson { course: Course, habits: List<Habit>, marker_spacing: Spacing? = none }
 
 pub fn parse(text: Str) -> Lesson {
   // A lesson is accepted only if its habits keep to the listed gears.
@@ -36,8 +41,12 @@ pub fn parse(text: Str) -> Lesson {
 
   all_lines = lines.split(text)
   first_habit = all_lines.find_where(script.begins_habit) else all_lines.size
-  course = parse_course(all_lines[..first_habit])
-  Lesson { habits: script.parse_habits(course, all_lines[first_habit..]), course }
+  var setup = Setup {}
+  for line in all_lines[..first_habit] { setup.add(line) }
+
+  course = build_course(setup)
+  habits = script.parse_habits(course, all_lines[first_habit..])
+  Lesson { course, habits, marker_spacing: setup.marker_spacing }
 }
 
 // What the lines so far have said about the road and the truck.
@@ -51,12 +60,10 @@ type Setup {
   brakes: List<Brake> = [],
   limits: Limits = Limits(),
   sign_lines: List<Int> = [],  // The number of each sign's line.
+  marker_spacing: Spacing? = none,
 }
 
-fn parse_course(section: [Line]) -> Course {
-  var setup = Setup {}
-  for line in section { setup.add(line) }
-
+fn build_course(setup: Setup) -> Course {
   if setup.gears.is_empty() { fail missing("gear") }
   if setup.brakes.is_empty() { fail missing("brake") }
   whole_road = setup.road else fail missing("road")
@@ -96,6 +103,11 @@ fn Setup.add(edit self, line: Line) {
     ["speed", "limit", mph, "mph", "from", "mile", from] => @add_sign(line, mph, from)
     ["drum", "limit", degrees, "F"] => @limits.drum_degrees =
       only_setting(line, @limits.drum_degrees, degrees, "the drum limit", 200, 1_000)
+    ["markers", "every", miles, "mile" | "miles"] => {
+      if @marker_spacing is not none { fail line.mistake("the markers are given twice") }
+      @marker_spacing = line.decimal<Gap>(miles, "the spacing", 0.1, 5)
+    }
+    ["markers", ..] => fail line.unlike([markers_example])
     ["gear", name, "up", "to", mph, "mph"] => {
       if @gears.any(gear => gear.name == name) { fail line.mistake("gear {name} is listed twice") }
       @gears.push(Gear { name, top_mph: line.decimal<Speed>(mph, "the speed", 3, 120) })

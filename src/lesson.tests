@@ -41,6 +41,7 @@ test "says which line is missing" {
 
 test "the examples in the messages are right" {
   expect complaint(setup_examples.join("\n")) == "accepted"
+  expect after_setup(markers_example) == "accepted"
 }
 
 test after_setup {
@@ -110,6 +111,32 @@ test "each sign has to be past the one before it" {
 test "the first sign that isn't short of the bottom is the mistake" {
   signs = ["1", "1.75", "2"].map(from => "speed limit 30 mph from mile {from}").join("\n")
   expect complaint("{signs}\n{setup}") == "2: this sign must be short of the bottom, at mile 1.75"
+}
+
+test "reads the markers' spacing, in miles or a mile, before or after the road" {
+  (number, tenths) = each(("0.1", 1), ("0.50", 5), ("1", 10), ("1.0", 10), ("5", 50))
+  given = "markers every {number} {each("mile", "miles")}"
+  expect parse(each("{given}\n{setup}", "{setup}\n{given}"))
+    == Lesson { ..parse(setup), marker_spacing: Gap.units(tenths) }
+  expect parse(setup).marker_spacing is none
+}
+
+test "a spacing that's out of range, or between two tenths, is a mistake at its line" {
+  number = each("0", "-0.5", "0.05", "0.25", "5.1", "half", "99999999999999999999")
+  expect after_setup("markers every {number} miles")
+    == "10: the spacing must be a number from 0.1 to 5, in steps of 0.1, not '{number}'"
+}
+
+test "only a miswritten markers line is shown the example of one" {
+  rest = each("", "every mile", "every 1", "every 1 km", "1 mile", "every 1 mile down")
+  expect after_setup("markers {rest}") == "10: expected something like 'markers every 0.5 miles'"
+  expect not after_setup("cargo 9 tons").contains("markers")
+}
+
+test "the markers are given once at most, and not after a habit" {
+  line = "markers every 1 mile"
+  expect after_setup("{line}\n{line}") == "11: the markers are given twice"
+  expect after_setup("habit A\nstart in gear 5 at 9 mph\n{line}").starts_with("12: expected ")
 }
 
 test "a comment doesn't swallow the road that follows an odd line break" {

@@ -6,6 +6,7 @@ import ./descent { Run }
 import ./drums
 import ./lesson { Lesson }
 import ./limits { Limits }
+import ./markers { Spacing }
 import ./motion { Course }
 import ./truck { Gear }
 import ./wording { heading, mile, paragraph, rounded, short }
@@ -16,7 +17,7 @@ const caution = "This is a teaching model. Don't use it to plan a real descent."
 
 pub fn render(lesson: Lesson) -> Text {
   course = lesson.course
-  var sections: List<Text> = [introduction(course)]
+  var sections: List<Text> = [introduction(course) + list_markers(lesson.marker_spacing)]
   var habit_rows = List<List<Text>>()
   for habit in lesson.habits {
     run = descent.drive(course, habit)
@@ -56,6 +57,11 @@ fn list_limits(limits: Limits) -> Text {
   if not signs.is_empty() { text.add(paragraph("Speed limit: {signs.join(", ")}.")) }
   if limits.drum_degrees is some(degrees) { text.add(paragraph("Drum limit: {degrees} F.")) }
   text
+}
+
+fn list_markers(marker_spacing: Spacing?) -> Text {
+  spacing = marker_spacing else return ""
+  paragraph("Markers: every {short(spacing)} {if spacing == 1 { "mile" } else { "miles" }}.")
 }
 
 fn comparison(rows: [List<Text>]) -> Text {

@@ -315,6 +315,13 @@ test "the opening lists the limits that the lesson has" {
     == plain + "Speed limit: 45 mph from mile 0, 25 mph from mile 1.\nDrum limit: 450 F.\n"
 }
 
+test "the opening gives the markers after any limits" {
+  (tenths, words) = each((1, "0.1 miles"), (10, "1 mile"), (15, "1.5 miles"), (50, "5 miles"))
+  course = posted(hill(0.1, 3), [(0, 45)], 450)
+  expect render(Lesson { course, habits: [], marker_spacing: markers.Gap.units(tenths) })
+    .starts_with("{introduction(course)}Markers: every {words}.\n\n")
+}
+
 const long_grade: [u8] = embed "../lessons/long-grade.txt"
 
 test "with no limits, a student who follows the advice can always stop, and can't in the next gear up" {
