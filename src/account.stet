@@ -2,19 +2,20 @@
 import unicode { Align }
 import ./descent { Event, Point, Run }
 import ./drums { Drum }
+import ./markers { Spacing }
 import ./motion { Course }
 import ./road { Miles }
 import ./stopping { Stop }
 import ./truck { Truck }
 import ./wording { heading, mile, paragraph, rounded }
 
-pub fn render(course: Course, habit_name: Str, run: Run) -> Text {
+pub fn render(course: Course, habit_name: Str, run: Run, marker_spacing: Spacing? = none) -> Text {
   points = mileposts(run)
   [
     heading("Habit: {habit_name}") + gauges(course, points),
     "Drum temperatures in F (* is fading)\n" + temperatures(course.truck, points),
     "Each drum's share of the braking since the row before\n" + shares(course.truck, points),
-    story(course.truck, run) + last_chance(run),
+    story(course.truck, run) + last_chance(run, marker_spacing),
   ].join("\n")
 }
 
@@ -109,8 +110,10 @@ fn describe(truck: Truck, event: Event) -> Text {
   }
 }
 
-fn last_chance(run: Run) -> Text {
-  verdict = if run.last_chance() is some(at) {
+fn last_chance(run: Run, marker_spacing: Spacing? = none) -> Text {
+  verdict = if marker_spacing is some(spacing) and markers.last_chance(run, spacing) is some(at) {
+    "the {mile(run.points[at].mile)} marker, in {describe_stop(run.points[at].stop)}"
+  } else if run.last_chance() is some(at) {
     "{mile(run.points[at].mile)}, in {describe_stop(run.points[at].stop)}"
   } else {
     "none, not even the top"

@@ -120,6 +120,59 @@ test "the last point is printed as coming before every place with no stop" {
   }
 }
 
+// A mile of road, with no stop at the points in `lost`. Every other stop has its own distance.
+fn run_without_stop_at(lost: [Int]) -> Run {
+  var run = descent.drive(hill(1, 3), habit(middle, 30))
+  for at in 0..run.points.size {
+    run.points[at].stop = if lost.has(at) { :impossible } else { :clean(100 + at) }
+  }
+
+  run
+}
+
+fn marked_verdict(lost: [Int], spacing: Spacing) -> Text {
+  text = last_chance(run_without_stop_at(lost), spacing)
+  (text.cut_text("could still stop: ").1 else panic("there's a verdict")).trim()
+}
+
+test "the last point is given as the nearest marker, or the earlier of two" {
+  expect marked_verdict([6], 0.5) == "the mile 0.5 marker, in 105 ft."
+  expect marked_verdict([8], 0.5) == "the mile 0.5 marker, in 105 ft."
+  expect marked_verdict([8], 0.2) == "the mile 0.6 marker, in 106 ft."
+  expect marked_verdict([1], 0.1) == "the mile 0 marker, in 100 ft."
+  expect marked_verdict([10], 5) == "the mile 0 marker, in 100 ft."
+}
+
+test "a nearer marker isn't named if the stop is lost by then, even if it has come back" {
+  // The last point is mile 0.7, and the nearest marker is at mile 0.8 or 0.9.
+  expect marked_verdict([8, 9, 10], 0.4) == "the mile 0.4 marker, in 104 ft."
+  expect marked_verdict([8], 0.9) == "the mile 0 marker, in 100 ft."
+}
+
+test "the note of overspeeding is the marker's own" {
+  var run = run_without_stop_at([7])
+  run.points[4].stop = :overspeeding(104)
+  run.points[6].stop = :overspeeding(106)
+  expect last_chance(run, 0.4).contains("the mile 0.4 marker, in 104 ft,\noverspeeding.")
+  expect last_chance(run, 0.5).contains("the mile 0.5 marker, in 105 ft.")
+}
+
+test "no marker is named if the stop is never lost, or is lost at the top" {
+  run = if each(false, true) { run_without_stop_at([0]) } else { run_without_stop_at([]) }
+  expect last_chance(run, 0.5) == last_chance(run)
+}
+
+test "an early end that shares a marker's mile doesn't give its stop to the marker" {
+  var run = run_without_stop_at([3])
+  run.points.truncate(4)
+  run.points[3].mile = 0.2
+  expect last_chance(run, 0.2) == """
+    No stop is possible where the run ends, just past mile 0.2.
+    Last point where it could still stop: the mile 0.2 marker, in 102 ft.
+
+    """
+}
+
 // Each mile that `text` names, and whether it says "past" that mile.
 fn miles_in(text: Str) -> List<(Miles, Bool)> {
   words = text.words().list()

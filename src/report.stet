@@ -21,7 +21,7 @@ pub fn render(lesson: Lesson) -> Text {
   var habit_rows = List<List<Text>>()
   for habit in lesson.habits {
     run = descent.drive(course, habit)
-    sections.push(account.render(course, habit.name, run))
+    sections.push(account.render(course, habit.name, run, lesson.marker_spacing))
     habit_rows.push(habit_row(habit.name, run))
   }
 
