@@ -91,3 +91,44 @@ test "a sign at the bottom, or out of order, is a mistake at its line" with scen
     expect outcome.exit_code == 1 and outcome.stdout == "" and outcome.stderr.contains("line 12:")
   })
 }
+
+test "the owner's cases with markers get their exact reports" with scenarios {
+  name = "markers-" + each("half-mile", "with-limits", "tie", "top", "overspeeding")
+  with_tool(() => {
+    expect printed(case_file("{name}.lesson")) == case_file("{name}.report")
+  })
+}
+
+test "a student isn't sent on to a nearer marker where the truck can't stop" with scenarios {
+  // The last point is mile 5.2, and the row for mile 6 says CAN'T STOP.
+  lesson_text = case_file("markers-half-mile.lesson").replace("every 0.5", "every 2")
+  with_tool(() => {
+    expect printed(lesson_text)
+      == case_file("markers-half-mile.report")
+        .replace("every 0.5", "every 2")
+        .replace("the mile 5 marker, in 639 ft", "the mile 4 marker, in 301 ft")
+  })
+}
+
+test "a spacing between two tenths, or a second one, is a mistake at its line" with scenarios {
+  setup = """
+    road 2 miles 4% down
+    weight 33000 lb
+    engine limit 2100 rpm
+    engine brake 100 hp
+    stop within 1000 ft
+    gear 5 up to 36 mph
+    brake 1L stroke 1.5 in
+    brake 1R stroke 1.6 in
+    brake 2L stroke 1.25 in
+    brake 2R stroke 2.25 in
+    """
+  (given, place) = each(
+    ("markers every 0.25 miles", "line 11:"),
+    ("markers every 1 mile\nmarkers every 0.5 miles", "line 12:"),
+  )
+  with_tool(() => {
+    outcome = run_command("-", input: "{setup}\n{given}\n")
+    expect outcome.exit_code == 1 and outcome.stdout == "" and outcome.stderr.contains(place)
+  })
+}
