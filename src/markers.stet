@@ -1,5 +1,7 @@
 // The roadside markers, by which a student learns a grade.
 import ./descent { Run }
+import ./habits { Habit }
+import ./motion { Course }
 import ./road { Miles }
 
 // The miles from one marker to the next.
@@ -12,7 +14,76 @@ fn stands_at(mile: Miles, spacing: Spacing) -> Bool { mile.units % (spacing.unit
 // The index of the point at the last marker where the truck could still stop, or none if the stop
 // isn't lost partway down. The next marker may be nearer to the last point, but it's too late.
 pub fn last_chance(run: Run, spacing: Spacing) -> Size? {
+  // It's never too late: the truck can stop at that marker, and at every point before it.
+  claim if result is some(marker) {
+    marker < run.points.size and every at in 0..=marker { run.points[at].stop is not :impossible }
+  }
+
   last = try run.last_chance()
   if last == run.points.size - 1 { return none }
   run.points[..=last].find_last_where(point => stands_at(point.mile, spacing))
+}
+
+// Whether `run` has a point at each of the `checked` miles in turn, up to its last point.
+spec fn follows(run: Run, checked: [Miles]) -> Bool {
+  1 <= run.points.size <= checked.size
+    and every at in 0..run.points.size - 1 { run.points[at].mile == checked[at] }
+}
+
+// A marker is named just when the truck can stop at the top, and somewhere can't. It's the last
+// multiple of the spacing that isn't past the exact last point.
+spec fn is_right_marker(named: Size?, run: Run, spacing: Spacing) -> Bool {
+  gap = spacing.units * 10  // In hundredths of a mile.
+  if run.points.find_where(point => point.stop is :impossible) is some(lost) and lost > 0 {
+    named is some(marker)
+      and marker < lost
+      and run.points[marker].mile.units == run.points[lost - 1].mile.units / gap * gap
+  } else {
+    named is none
+  }
+}
+
+pub proof fn names_the_right_marker(course: Course, habit: Habit, spacing: Spacing) {
+  claim if course.road.checked_miles() returns _ and descent.drive(course, habit) returns run {
+    is_right_marker(last_chance(run, spacing), run, spacing)
+  }
+
+  if course.road.checked_miles() returns checked and descent.drive(course, habit) returns run {
+    no_marker_is_skipped(checked, run, spacing)
+  }
+}
+
+proof fn no_marker_is_skipped(checked: [Miles], run: Run, spacing: Spacing) {
+  require follows(run, checked), checked[0] == 0
+  require every at, mile in checked {
+    every above in 0..at { checked[above] < mile }
+  }
+
+  require every mile: Miles {
+    if 0 <= mile <= checked[checked.size - 1] and mile.units % 10 == 0 { checked.has(mile) }
+  }
+
+  claim is_right_marker(last_chance(run, spacing), run, spacing)
+
+  spec gap = spacing.units * 10
+  if run.points.find_where(point => point.stop is :impossible) is some(lost) and lost > 0 {
+    spec exact = checked[lost - 1].units
+    prove 0 <= exact <= checked[checked.size - 1].units
+    prove 0 <= exact / gap * gap <= exact
+    spec place = Miles.units(exact / gap * gap)
+    prove place.units == exact / gap * spacing.units * 10
+    prove place.units % 10 == 0
+    prove place.units % gap == 0
+    prove checked.has(place)
+    if checked.find(place) is some(at) {
+      prove at < lost and stands_at(run.points[at].mile, spacing)
+      prove run.last_chance() == lost - 1
+      if last_chance(run, spacing) is some(marker) {
+        prove at <= marker < lost
+        prove place.units <= checked[marker].units <= exact
+        prove checked[marker].units % gap == 0
+        prove checked[marker].units == place.units
+      }
+    }
+  }
 }
