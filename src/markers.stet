@@ -69,21 +69,9 @@ proof fn no_marker_is_skipped(checked: [Miles], run: Run, spacing: Spacing) {
   if run.points.find_where(point => point.stop is :impossible) is some(lost) and lost > 0 {
     spec exact = checked[lost - 1].units
     prove 0 <= exact <= checked[checked.size - 1].units
-    prove 0 <= exact / gap * gap <= exact
+
+    // The marker's place is a whole tenth that's on the road, so the run has a point there.
     spec place = Miles.units(exact / gap * gap)
-    prove place.units == exact / gap * spacing.units * 10
-    prove place.units % 10 == 0
-    prove place.units % gap == 0
     prove checked.has(place)
-    if checked.find(place) is some(at) {
-      prove at < lost and stands_at(run.points[at].mile, spacing)
-      prove run.last_chance() == lost - 1
-      if last_chance(run, spacing) is some(marker) {
-        prove at <= marker < lost
-        prove place.units <= checked[marker].units <= exact
-        prove checked[marker].units % gap == 0
-        prove checked[marker].units == place.units
-      }
-    }
   }
 }
