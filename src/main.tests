@@ -132,3 +132,19 @@ test "a spacing between two tenths, or a second one, is a mistake at its line" w
     expect outcome.exit_code == 1 and outcome.stdout == "" and outcome.stderr.contains(place)
   })
 }
+
+test "a gear that can't stop just before the road eases isn't recommended" with scenarios {
+  road = each("road 3 miles 8% down", "road 2.92 miles 8% down\nroad 0.08 miles 8% down")
+  lesson_text = case_file("steep-then-gentle.lesson").replace("road 3 miles 8% down", road)
+  with_tool(() => {
+    output = printed(lesson_text)
+    expect output.contains("Highest workable gear: 8, at 40.5 mph.")
+    expect output.contains("   9  54.9        609  can't stop at mile 2.91\n")
+  })
+}
+
+test "a habit that can't stop at the top of a snub doesn't work" with scenarios {
+  with_tool(() => {
+    expect printed(case_file("snubs.lesson")).contains("599  can't stop at mile 2.77\n")
+  })
+}
