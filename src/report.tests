@@ -33,7 +33,7 @@ type Sample {
   moves: [Move; 3],
 }
 
-fn Sample.lesson(self) -> Lesson {
+fn Sample.lesson_text(self) -> Text {
   var text = "weight {@pounds} lb\nengine limit 2000 rpm\nengine brake {@engine_brake_hp} hp\n"
   for (length, grade) in @stretches {
     text.add("road 0.0{length} miles {grade.abs()}% {if grade < 0 { "up" } else { "down" }}\n")
@@ -43,8 +43,10 @@ fn Sample.lesson(self) -> Lesson {
   for at, stroke in @strokes { text.add("brake {at} stroke {stroke} in\n") }
   text.add("habit Any\nstart in gear 0 at {@gears[0]} mph\n")
   for at, move in @moves { text.add("at mile 0.0{at} {move.line()}\n") }
-  lesson.parse(text)
+  text
 }
+
+fn Sample.lesson(self) -> Lesson { lesson.parse(@lesson_text()) }
 
 test "any lesson gets a report, with one verdict and no broken number" (sample: Sample) {
   text = render(sample.lesson())
@@ -354,6 +356,38 @@ test "markers add a line to the opening and name a safe marker, and change nothi
 
 test "markers change nothing else in a lesson with limits" (school: School, spacing: Spacing) {
   check_markers(school.lesson_text(), spacing)
+}
+
+// The same lesson, with each stretch written in lines of at most `piece` hundredths of a mile.
+fn with_split_roads(lesson_text: Str, piece: Int) -> Text {
+  var text = ""
+  for line in lesson_text.lines() {
+    words = line.words().list()
+    if words is ["road", miles, ..] and Miles.read(miles) is some(length) {
+      for start in 0..length.units by piece {
+        text.add("road {Miles.units(min(piece, length.units - start))} {words[2..].join(" ")}\n")
+      }
+    } else {
+      text.add("{line}\n")
+    }
+  }
+
+  text
+}
+
+type AnyLesson = odd(Sample) | school(School) | runaway(Runaway)
+
+test "splitting a stretch into lines of the same grade never changes the report" (
+  drawn: AnyLesson,
+  piece: Gap,
+) {
+  text = match drawn {
+    :odd(sample) => sample.lesson_text()
+    :school(school) => school.lesson_text()
+    :runaway(runaway) => runaway.lesson_text()
+  }
+
+  expect render(lesson.parse(with_split_roads(text, piece))) == render(lesson.parse(text))
 }
 
 // The bound is worked out here from the brakes' best case, with none of the simulation's code.

@@ -52,12 +52,8 @@ pub fn Road.grade_at(self, feet: F64) -> Grade {
 }
 
 pub fn Road.checked_miles(self) -> List<Miles> {
-  // They're the top, every tenth of a mile and the end of every stretch, and nothing else.
-  claim every mile: Miles {
-    result.has(mile)
-      == (0 <= mile <= @length()
-        and (mile.units % 10 == 0 or any stretch in @stretches { stretch.end == mile }))
-  }
+  // They're the top and every hundredth of a mile, however the road is divided into stretches.
+  claim every mile: Miles { result.has(mile) == (0 <= mile <= @length()) }
 
   // They run from the top to the bottom, in order and with no repeats.
   claim result.size >= 2 and result[0] == 0 and result[result.size - 1] == @length()
