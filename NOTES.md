@@ -14,6 +14,7 @@
 8. The printed habit, added to the same lesson, gets the same hottest F and result as the recommended gear.
 9. A lesson without markers prints exactly what it did before markers were added.
 10. Markers change no run, table, result or recommendation.
+11. Splitting a stretch into lines of the same grade never changes the report.
 
 ## Other rules
 - A sign applies from its mile until the next sign, and there's no speed limit before the first.
@@ -21,7 +22,7 @@
 - A habit's driver follows only the script, whatever the signs say.
 - A gear's trial goes from top to bottom with the engine brake on. It holds the lowest of 90% of the gear's top speed, the limit in force and any sign in the next half mile, just as `hold` lines would, and starts at the speed that this gives for the top. No slower speed is tried, and the habits have no say in the recommendation.
 - Where a trial's held speed varies, the table and the advice give its lowest and highest, over the whole road, even if the trial ends early.
-- The checked points are the top, every tenth of a mile and the end of every stretch.
+- The checked points are the top and every hundredth of a mile.
 - The truck moves a tenth of a second at a time, so a stop is tried up to that much past its point.
 - The engine is judged in whole rpm, so less than half an rpm over its limit isn't an overspeed.
 - A trial stop is full pedal in the current gear, with the engine brake as it was. For the first half second the brakes press as they did before, which at the top is not at all.

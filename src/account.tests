@@ -86,8 +86,8 @@ test "every part of the road with no stop is listed, and the last point is befor
   run.points[1].stop = :overspeeding(990)
   for at in [2, 4, 5] { run.points[at].stop = :impossible }
   expect last_chance(run) == """
-    No stop is possible at mile 0.2, or from mile 0.4 to mile 0.5.
-    Last point where it could still stop: mile 0.1, in 990 ft, overspeeding.
+    No stop is possible at mile 0.02, or from mile 0.04 to mile 0.05.
+    Last point where it could still stop: mile 0.01, in 990 ft, overspeeding.
 
     """
 }
@@ -105,13 +105,13 @@ test "a stop that's lost just as the run ends isn't put at the last point's own 
 }
 
 test "the last point is printed as coming before every place with no stop" {
-  var run = descent.drive(hill(0.3, 3), habit(middle, 30))
+  var run = descent.drive(hill(0.03, 3), habit(middle, 30))
   for edit point in run.points {
     if each(false, true) { point.stop = :impossible }
   }
 
   // An early end may be rounded down to the mile of the point before it.
-  run.points[3].mile = Miles.units(each(20, 21, 30))
+  run.points[3].mile = Miles.units(each(2, 3))
 
   (lost, last) = last_chance(run).cut_text("Last point")
   expect lost.starts_with("No stop") == run.points.any(point => not point.can_stop())
@@ -136,25 +136,25 @@ fn marked_verdict(lost: [Int], spacing: Spacing) -> Text {
 }
 
 test "the last point is given as the nearest marker, or the earlier of two" {
-  expect marked_verdict([6], 0.5) == "the mile 0.5 marker, in 105 ft."
-  expect marked_verdict([8], 0.5) == "the mile 0.5 marker, in 105 ft."
-  expect marked_verdict([8], 0.2) == "the mile 0.6 marker, in 106 ft."
+  expect marked_verdict([51], 0.5) == "the mile 0.5 marker, in 150 ft."
+  expect marked_verdict([76], 0.5) == "the mile 0.5 marker, in 150 ft."
+  expect marked_verdict([71], 0.2) == "the mile 0.6 marker, in 160 ft."
   expect marked_verdict([1], 0.1) == "the mile 0 marker, in 100 ft."
-  expect marked_verdict([10], 5) == "the mile 0 marker, in 100 ft."
+  expect marked_verdict([100], 5) == "the mile 0 marker, in 100 ft."
 }
 
 test "a nearer marker isn't named if the stop is lost by then, even if it has come back" {
-  // The last point is mile 0.7, and the nearest marker is at mile 0.8 or 0.9.
-  expect marked_verdict([8, 9, 10], 0.4) == "the mile 0.4 marker, in 104 ft."
-  expect marked_verdict([8], 0.9) == "the mile 0 marker, in 100 ft."
+  // The last point is mile 0.79, and the nearest marker is at mile 0.8 or 0.9.
+  expect marked_verdict(List.filled_by(21, at => 80 + at), 0.4) == "the mile 0.4 marker, in 140 ft."
+  expect marked_verdict([80], 0.9) == "the mile 0 marker, in 100 ft."
 }
 
 test "the note of overspeeding is the marker's own" {
-  var run = run_without_stop_at([7])
-  run.points[4].stop = :overspeeding(104)
-  run.points[6].stop = :overspeeding(106)
-  expect last_chance(run, 0.4).contains("the mile 0.4 marker, in 104 ft,\noverspeeding.")
-  expect last_chance(run, 0.5).contains("the mile 0.5 marker, in 105 ft.")
+  var run = run_without_stop_at([70])
+  run.points[40].stop = :overspeeding(140)
+  run.points[69].stop = :overspeeding(169)
+  expect last_chance(run, 0.4).contains("the mile 0.4 marker, in 140 ft,\noverspeeding.")
+  expect last_chance(run, 0.5).contains("the mile 0.5 marker, in 150 ft.")
 }
 
 test "no marker is named if the stop is never lost, or is lost at the top" {
@@ -163,12 +163,12 @@ test "no marker is named if the stop is never lost, or is lost at the top" {
 }
 
 test "an early end that shares a marker's mile doesn't give its stop to the marker" {
-  var run = run_without_stop_at([3])
-  run.points.truncate(4)
-  run.points[3].mile = 0.2
+  var run = run_without_stop_at([21])
+  run.points.truncate(22)
+  run.points[21].mile = 0.2
   expect last_chance(run, 0.2) == """
     No stop is possible where the run ends, just past mile 0.2.
-    Last point where it could still stop: the mile 0.2 marker, in 102 ft.
+    Last point where it could still stop: the mile 0.2 marker, in 120 ft.
 
     """
 }

@@ -1,6 +1,6 @@
 import ./descent { Event, Incident }
 import ./limits { Sign }
-import ./road { Grade, Length }
+import ./road { Grade }
 import ./samples { high, hill, low, middle, posted }
 import ./truck { Truck }
 
@@ -30,9 +30,9 @@ test "a gear is tried at 90% of its top speed, with the engine brake on" {
 test "a trial has slowed by a lower sign, and doesn't speed up before a higher one" {
   course = posted(hill(1.5, 6), [(0, 35), (0.7, 25), (1, 55)])
   speeds = descent.drive(course, trial_habit(course, middle)).points.map(point => point.rig.mph)
-  expect speeds[..=2].all(mph => mph.is_near(35.0, 0.001))
-  expect speeds[3..=10].all(mph => mph.is_near(25.0, 0.001))
-  expect speeds[11..].all(mph => mph.is_near(36.0, 0.001))
+  expect speeds[..=20].all(mph => mph.is_near(35.0, 0.001))
+  expect speeds[30..=100].all(mph => mph.is_near(25.0, 0.001))
+  expect speeds[110..].all(mph => mph.is_near(36.0, 0.001))
 }
 
 test "of two gears with one top speed, the first listed is recommended" {
@@ -60,26 +60,21 @@ test "a gear isn't recommended if the stop would overspeed the engine" {
 // The dips leave the tanks just above the compressor's cut-in, and the climb slows the truck. It
 // then takes the last grade short of air, and is too fast until the compressor catches up.
 test "a gear isn't recommended if it overspeeds only between checked points" {
-  var course = hill(0.01, 6)
-  rest: List<(Length, Grade)> = [
-    (0.01, 0),
-    (0.01, 4),
-    (0.01, 0),
-    (0.01, 6),
-    (0.01, 0),
-    (0.04, -6),
-    (0.09, 7),
-    (0.01, 0),
-  ]
-  for (length, grade) in rest { course.road.extend(length, grade) }
+  var course = hill(0.01, 3)
+  for at in 1..32 {
+    course.road.extend(0.01, if at % 2 == 0 { 3 } else { 0 })
+  }
 
-  crawler = Gear { name: "crawler", top_mph: 9 }
-  course.truck = Truck { ..course.truck, pounds: 290_000, engine_brake_hp: 0, gears: [crawler] }
-  course.truck.brakes.truncate(4)
+  last_grades: List<Grade> = [-11, 13.3, 0]
+  for grade in last_grades { course.road.extend(0.01, grade) }
+
+  crawler = Gear { name: "crawler", top_mph: 3 }
+  course.truck = Truck { ..course.truck, pounds: 500_000, engine_brake_hp: 0, gears: [crawler] }
+  course.truck.brakes.append(copy course.truck.brakes[..5])
 
   run = descent.drive(course, trial_habit(course, crawler))
   expect run.ending == :bottom and run.points.all(point => point.stop is :clean(_))
-  expect try_gear(course, crawler).flaw == :overspeeds(0.13)
+  expect try_gear(course, crawler).flaw == :overspeeds(0.33)
   expect recommended(course) is none
 }
 

@@ -11,7 +11,7 @@ fn Trip.at_the_top(course: Course, style: Style) -> Trip {
 
 test "an easy run reaches the bottom, and trying stops doesn't disturb it" {
   run = drive(hill(1.05, 3), habit(middle, 35))
-  expect run.ending == :bottom and run.events.is_empty() and run.points.size == 12
+  expect run.ending == :bottom and run.events.is_empty() and run.points.size == 106
   for point in run.points {
     expect point.stop is :clean(_) and point.rig.mph.is_near(35.0, 0.001)
     expect 0.0 <= point.rig.feet - road.to_feet(point.mile) < 5.2
@@ -26,12 +26,12 @@ test "riding the brakes ends in fade, and then a runaway" {
 
 test "a runaway that ends early has been checked at every point on its way" {
   // On the steeper grade, it ends on the very tick that it reaches mile 0.4.
-  (grade, last_miles): (Grade, List<Int>) = each((7, [40, 45]), (9, [40]))
+  (grade, last_miles): (Grade, List<Int>) = each((7, [40, 41, 42, 43, 44, 45, 45]), (9, [40]))
   var course = hill(0.25, 4)
   course.road.extend(2, grade)
   run = drive(course, habit(middle, 30, [(0, :style(:no_brakes))]))
   expect run.ending == :engine_wrecked and 60.0 < run.last_point().rig.mph < 60.2
-  expect run.points.map(point => point.mile.units) == [0, 10, 20, 25, 30] + last_miles
+  expect run.points.map(point => point.mile.units) == List.filled_by(40, at => at) + last_miles
   expect run.points.all(point => 0.0 <= point.rig.feet - road.to_feet(point.mile) < 52.8)
 }
 
@@ -43,7 +43,7 @@ test "the last point to stop doesn't rely on the brake of an engine that's wreck
   run = drive(course, habit(course.truck.gears[0], 30, cues))
   expect run.ending == :engine_wrecked and run.last_point().mile == 0.25
   expect run.last_point().stop == :impossible
-  expect run.last_chance() is some(at) and run.points[at].mile == 0.2
+  expect run.last_chance() is some(at) and run.points[at].mile == 0.24
 }
 
 test "a run ends as soon as the truck is below 1 mph" {
@@ -83,7 +83,7 @@ test "a driver who turns to fanning or snubbing lets go if the truck is under th
   style: Style = each(:fan(30), :snub(30, 3))
   run = drive(course, habit(middle, 5, [(0.1, :style(style))]))
   expect run.ending == :bottom and 10.0 < run.last_point().rig.mph < 30.0
-  expect run.last_point().rig.drums[0].work == run.points[1].rig.drums[0].work
+  expect run.last_point().rig.drums[0].work == run.points[10].rig.drums[0].work
 }
 
 type Tick = Int where 0 <= it <= 30
@@ -129,7 +129,7 @@ test "a downshift is refused until the truck has slowed for it" {
   run = drive(hill(0.6, 4), habit(high, 50, cues))
   expect run.events.map(event => (event.mile.units, event.incident))
     == [(10, :shift_refused(middle)), (50, :shifted(middle))]
-  expect run.points.map(point => point.rig.gear) == [high, high, high, high, high, middle, middle]
+  expect run.points.map(point => point.rig.gear) == List.filled(50, high) + List.filled(11, middle)
 }
 
 test "the engine brake spares the drums" {
@@ -139,11 +139,11 @@ test "the engine brake spares the drums" {
 
 test "the drums take over where the engine brake is switched off" {
   run = drive(hill(0.4, 6), habit(low, 18, [(0, :engine_brake(true)), (0.2, :engine_brake(false))]))
-  expect run.points.map(point => point.rig.is_engine_brake_on) == [true, true, false, false, false]
-  expect run.points.map(point => point.rig.drums[0].work > 0.0) == [false, false, false, true, true]
+  expect run.points.map(point => point.rig.is_engine_brake_on) == List.filled_by(41, at => at < 20)
+  expect run.points.map(point => point.rig.drums[0].work > 0.0) == List.filled_by(41, at => at > 20)
 }
 
-test "cues between checked points take effect at their own mile, in their order" {
+test "cues take effect at their own mile, in their order" {
   run = drive(
     hill(0.1, 0),
     habit(low, 18, [(0.03, :shift(high)), (0.03, :shift(middle)), (0.07, :shift(low))]),
@@ -162,13 +162,10 @@ test "a climb that's too steep for the gear ends the run" {
 }
 
 test "the peaks take in the moments between checked points" {
-  cues: List<(Miles, Action)> = [(0, :style(:snub(33, 20))), (0.08, :style(:no_brakes))]
-  var course = hill(0.08, 6)
-  course.road.extend(0.02, 0)
-  run = drive(course, habit(middle, 30, cues))
-  expect 33.0 <= run.peaks.mph < 33.2 and run.points.all(point => point.rig.mph <= 30.0)
+  run = drive(hill(0.01, 6), habit(middle, 30, [(0, :style(:snub(30.3, 20)))]))
+  expect 30.3 <= run.peaks.mph < 30.5 and run.points.all(point => point.rig.mph <= 30.0)
 
-  cooling = drive(hill(0.1, 1), habit(middle, 35, [(0, :style(:hold(25)))]))
+  cooling = drive(hill(0.1, 1), habit(middle, 35, [(0, :style(:hold(26)))]))
   expect cooling.points.all(point => point.rig.drums[0].degrees < cooling.peaks.degrees)
 }
 

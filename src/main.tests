@@ -100,7 +100,7 @@ test "the owner's cases with markers get their exact reports" with scenarios {
 }
 
 test "a student isn't sent on to a nearer marker where the truck can't stop" with scenarios {
-  // The last point is mile 5.2, and the row for mile 6 says CAN'T STOP.
+  // The last point is mile 5.27, and the row for mile 6 says CAN'T STOP.
   lesson_text = case_file("markers-half-mile.lesson").replace("every 0.5", "every 2")
   with_tool(() => {
     expect printed(lesson_text)

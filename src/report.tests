@@ -157,7 +157,7 @@ test "the habits are compared in order, and a wrecked engine doesn't read as a p
     Comparing the habits
     ====================
     habit      minutes  top mph  hottest F  result
-    Coasts         0.4     60.0        150  a stop at mile 0.1 overspeeds the engine
+    Coasts         0.4     60.0        150  a stop at mile 0.08 overspeeds the engine
     Lugs           9.0     20.0        583  works, but the drums fade
     Just over      9.0     20.1        583  over the speed limit at mile 0
 
@@ -172,13 +172,8 @@ test "any run is checked wherever it went, and no more than a tick late" (sample
   miles = run.points.map(point => point.mile.units)
   expect miles.is_sorted()
 
-  var ends: List<Int> = []
-  for (length, _) in sample.stretches { ends.push((ends.last() else 0) + length) }
-  for hundredth in 0..=ends[2] {
-    is_checked = hundredth % 10 == 0 or ends.has(hundredth)
-    if is_checked and F64(hundredth) * 52.8 < run.last_point().rig.feet {
-      expect miles.has(hundredth)
-    }
+  for hundredth in 0..=sample.stretches.sum(((length, _)) => length) {
+    if F64(hundredth) * 52.8 < run.last_point().rig.feet { expect miles.has(hundredth) }
   }
 
   // Even a runaway goes under 27 ft in a tick.
@@ -439,7 +434,7 @@ test "with no limits, a student who follows the advice can always stop, and can'
 
   [follower, higher] = parsed.habits.last_items(2) else panic("two habits were added")
   points = descent.drive(parsed.course, follower).points
-  expect points.size == 101
+  expect points.size == 1001
   expect points.all(point => point.stop is :clean(_) and point.rig.mph <= 45.0)
   expect not descent.drive(parsed.course, higher).spans_without_stop().is_empty()
 }
@@ -458,8 +453,8 @@ test "the sample's runaway is told as README.md shows it" {
   expect text.contains(" 3.00    482    482   *511   *511    482   467   441   441   264  186\n")
   expect text.contains("At mile 2.92, drum 2L is the first to fade.\n")
   expect text.contains("At mile 6.9, the engine goes over its limit, at 61 mph.\n")
-  expect text.contains("No stop is possible from mile 5.3 to mile 10.\n")
-  expect text.ends_with("Last point where it could still stop: mile 5.2, in 853 ft.\n")
+  expect text.contains("No stop is possible from mile 5.28 to mile 10.\n")
+  expect text.ends_with("Last point where it could still stop: mile 5.27, in 979 ft.\n")
 }
 
 test "a damaged lesson is read or refused, with a line that exists" (position: u16, byte: u8?) {

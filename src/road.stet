@@ -61,13 +61,5 @@ pub fn Road.checked_miles(self) -> List<Miles> {
     every above in 0..at { result[above] < mile }
   }
 
-  var miles = List.filled_by(@length().units / 10 + 1, tenth => Miles.units(tenth * 10))
-  prove every mile: Miles {
-    if 0 <= mile <= @length() and mile.units % 10 == 0 { miles[mile.units / 10] == mile }
-  }
-
-  miles.append(@stretches.map(stretch => stretch.end))
-  miles.sort()
-  miles.dedup()
-  miles
+  List.filled_by(@length().units + 1, hundredth => Miles.units(hundredth))
 }

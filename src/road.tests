@@ -18,7 +18,7 @@ test "a place is given the last hundredth of a mile that it has reached" {
   }
 }
 
-test "the top, each tenth of a mile and each stretch's end are checked once" {
-  expect dip().checked_miles().map(mile => mile.units) == [0, 10, 20, 25, 30, 40, 42]
+test "the top and each hundredth of a mile are checked once" {
+  expect dip().checked_miles().map(mile => mile.units) == List.filled_by(43, at => at)
   expect Road(0.01, 6).checked_miles().map(mile => mile.units) == [0, 1]
 }

@@ -41,13 +41,13 @@ mile   1L   1R   2L   2R   3L   3R   4L   4R  5L  5R
 At mile 2.92, drum 2L is the first to fade.
 At mile 6.89, the engine goes over its limit, at 61 mph.
 At mile 7, the truck reaches the bottom at 64 mph.
-No stop is possible from mile 5.3 to mile 7.
+No stop is possible from mile 5.28 to mile 7.
 Last point where it could still stop: the mile 5 marker, in 639 ft.
 
 Comparing the habits
 ====================
 habit             minutes  top mph  hottest F  result
-Rides the brakes      9.2     64.1       1004  can't stop at mile 5.3
+Rides the brakes      9.2     64.1       1004  can't stop at mile 5.28
 
 Choosing a gear
 ===============

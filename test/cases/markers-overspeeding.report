@@ -29,7 +29,7 @@ overspeeding.
 Comparing the habits
 ====================
 habit   minutes  top mph  hottest F  result
-Coasts      0.4     54.0        150  a stop at mile 0.1 overspeeds the engine
+Coasts      0.4     54.0        150  a stop at mile 0.07 overspeeds the engine
 
 Choosing a gear
 ===============

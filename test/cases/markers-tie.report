@@ -31,7 +31,7 @@ mile   1L   1R   2L   2R
 
 At mile 1.83, drum 2L is the first to fade.
 At mile 4, the truck reaches the bottom at 40 mph.
-No stop is possible from mile 3.8 to mile 4.
+No stop is possible from mile 3.77 to mile 4.
 Last point where it could still stop: the mile 3.6 marker, in 679 ft.
 
 Habit: Coasts
@@ -57,8 +57,8 @@ Last point where it could still stop: mile 0.66, in 502 ft, overspeeding.
 Comparing the habits
 ====================
 habit             minutes  top mph  hottest F  result
-Rides the brakes      6.0     40.0        867  can't stop at mile 3.8
-Coasts                0.7     75.0        150  a stop at mile 0.2 overspeeds the engine
+Rides the brakes      6.0     40.0        867  can't stop at mile 3.77
+Coasts                0.7     75.0        150  a stop at mile 0.17 overspeeds the engine
 
 Choosing a gear
 ===============

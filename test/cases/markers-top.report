@@ -28,7 +28,7 @@ mile  1L  1R  2L  2R
 
 At mile 0.47, the engine goes over its limit, at 70 mph.
 At mile 2.2, the truck reaches the bottom at 12 mph.
-No stop is possible from mile 0.5 to mile 0.6.
+No stop is possible from mile 0.42 to mile 0.64.
 Last point where it could still stop: the mile 0 marker, in 97 ft.
 
 Habit: Too fast
@@ -53,13 +53,13 @@ mile   1L   1R   2L   2R
 2.20    -    -    -    -
 
 At mile 2.2, the truck reaches the bottom at 68 mph.
-No stop is possible from mile 0 to mile 0.5.
+No stop is possible from mile 0 to mile 0.54.
 Last point where it could still stop: none, not even the top.
 
 Comparing the habits
 ====================
 habit     minutes  top mph  hottest F  result
-Coasts        3.4     75.4        150  can't stop at mile 0.5
+Coasts        3.4     75.4        150  can't stop at mile 0.42
 Too fast      1.9     68.0        242  can't stop at mile 0
 
 Choosing a gear

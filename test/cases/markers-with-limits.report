@@ -39,7 +39,7 @@ At mile 1.64, drum 2L is the first to fade.
 At mile 3.98, the truck is over the 40 mph limit.
 At mile 4.39, the engine goes over its limit, at 50 mph.
 At mile 4.5, the truck reaches the bottom at 53 mph.
-No stop is possible from mile 3.3 to mile 4.5.
+No stop is possible from mile 3.23 to mile 4.5.
 Last point where it could still stop: the mile 3 marker, in 592 ft.
 
 Habit: Gears down
@@ -76,7 +76,7 @@ Last point where it could still stop: mile 4.5, in 41 ft.
 Comparing the habits
 ====================
 habit             minutes  top mph  hottest F  result
-Rides the brakes      6.7     53.2        977  can't stop at mile 3.3
+Rides the brakes      6.7     53.2        977  can't stop at mile 3.23
 Gears down           15.0     18.0        390  works
 
 Choosing a gear

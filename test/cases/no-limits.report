@@ -48,7 +48,7 @@ Last point where it could still stop: mile 0.29, in 1 ft.
 Comparing the habits
 ====================
 habit   minutes  top mph  hottest F  result
-Coasts      0.6     54.0        150  a stop at mile 0.1 overspeeds the engine
+Coasts      0.6     54.0        150  a stop at mile 0.07 overspeeds the engine
 Fans        0.7     30.8        233  doesn't get past mile 0.29
 
 Choosing a gear
