@@ -148,3 +148,12 @@ test "a habit that can't stop at the top of a snub doesn't work" with scenarios 
     expect printed(case_file("snubs.lesson")).contains("599  can't stop at mile 2.77\n")
   })
 }
+
+test "a gear isn't recommended for coasting over a climb, but a habit may" with scenarios {
+  with_tool(() => {
+    output = printed(case_file("coasts-over-climb.lesson"))
+    expect output.contains("Highest workable gear: 7, at 29.7 mph.")
+    expect output.contains("  10  72.0        388  lugs the engine at mile 1.71\n")
+    expect output.contains("Takes a run at it      4.2     72.0        388  works\n")
+  })
+}
