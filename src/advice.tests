@@ -1,8 +1,10 @@
 import ./descent { Event, Incident }
+import ./habits { Driver }
 import ./limits { Sign }
-import ./road { Grade }
+import ./motion { Rig }
+import ./road { Grade, Percent }
 import ./samples { high, hill, low, middle, posted }
-import ./truck { Truck }
+import ./truck { Speed, Truck }
 
 fn recommended(course: Course) -> Gear? { advise(course).recommended?.gear }
 
@@ -161,4 +163,36 @@ test "flaws are ranked by their kind, and each has the mile where it first happe
   run.events.truncate(6)
   run.ending = :halted
   expect find_flaw(run) == :unfinished(0.1)
+}
+
+type Crest = Int where 3 <= it <= 20
+type Climb = Int where 8 <= it <= 20
+type Tall = Int where 300 <= it <= 800
+
+// Drives a gear with no signs by a plain loop, and gives the place where its speed first prints as
+// less than half of its top speed.
+fn first_below_half(course: Course, gear: Gear) -> Miles? {
+  mph = trial_mph(gear)
+  var rig = Rig { ..Rig(course.truck, gear, F64(mph)), is_engine_brake_on: true }
+  var driver = Driver(:hold(mph))
+  while rig.feet < F64(course.road.length()) * 5280.0 {
+    rig.step(course, driver.pedals(course, rig))
+    shown = Speed.read(rig.mph.to_fixed(1)) else panic("it's a speed")
+    if shown * 2 < gear.top_mph { return road.to_miles(rig.feet) }
+  }
+
+  none
+}
+
+test "over any crest, the advice is the highest gear that never falls below half of its top speed" (
+  hundredths: Crest,
+  percent: Climb,
+  tenths: [Tall; 3],
+) {
+  var course = hill(Miles.units(hundredths), Percent.units(-100 * percent))
+  course.road.extend(0.02, 6)
+  course.truck.gears =
+    List.filled_by(3, at => Gear { name: "{at}", top_mph: Speed.units(tenths[at]) })
+  pulling = course.truck.gears.filter(gear => first_below_half(course, gear) is none)
+  expect recommended(course)?.top_mph == pulling.map(gear => gear.top_mph).max()
 }
