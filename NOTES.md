@@ -15,6 +15,7 @@
 9. A lesson without markers prints exactly what it did before markers were added.
 10. Markers change no run, table, result or recommendation.
 11. Splitting a stretch into lines of the same grade never changes the report.
+12. No gear is recommended if its trial fell below half of its top speed.
 
 ## Other rules
 - A sign applies from its mile until the next sign, and there's no speed limit before the first.
@@ -28,10 +29,10 @@
 - A trial stop is full pedal in the current gear, with the engine brake as it was. For the first half second the brakes press as they did before, which at the top is not at all.
 - A stop doesn't count if it takes over five minutes, or if the brakes then can't hold the truck on the grade.
 - A stop that overspeeds the engine rules a gear out, but still counts for a habit's last point, and is marked there.
-- A gear's result is the first of these that applies, at the mile where it first happened: a stop that fails or overspeeds, an overspeed between checked points, not reaching the bottom, the low air warning, a drum over the drum limit, and the truck over a speed limit. Last comes a top speed of more than twice the lowest posted limit, which would lug the engine, and has no mile.
-- A habit's result is judged and worded as a gear's, except that its gear is never too high. Its minutes run to where its run ends.
+- A gear's result is the first of these that applies, at the mile where it first happened: a stop that fails or overspeeds, an overspeed between checked points, not reaching the bottom, the low air warning, a drum over the drum limit, and the truck over a speed limit. Next comes a top speed of more than twice the lowest posted limit, which has no mile. Last comes lugging the engine, which is being below half of the gear's top speed at any moment. Exactly half is allowed.
+- A habit's result is judged and worded as a gear's, except that its gear is never too high, and lugging is neither judged nor told. Its minutes run to where its run ends.
 - Fade alone rules nothing out. The lesson warns of it, and names the highest workable gear that has none. The printed habit is still the recommended gear's.
-- A climb rules a gear out if the truck stalls there, since a trial never shifts and every engine has 450 hp.
+- A climb rules a gear out if the truck stalls or lugs there, since a trial never shifts and every engine has 450 hp.
 - The "last point" to stop is the last one before a stop is first lost, even if it comes back on gentler road. Every part of the road with no stop is listed too.
 - With markers, a habit that loses its stop partway down has its last point given as the last marker at or before it, with the distance and any overspeeding of the stop tried there. The sentence has no marker if the truck can stop at every checked point, or can't at the top. The places with no stop keep their exact miles.
 - The message for an unknown line lists every kind of setup line but `markers`, because of rule 9. A miswritten line that begins with `markers` gets its own example.
@@ -39,11 +40,11 @@
 - The highest gear is the one with the highest top speed, whatever its name or its place in the list. Of two with the same top speed, the first listed is recommended.
 - A run ends early if the truck falls below 1 mph, or if its engine passes one and a half times its limit and is wrecked. A stop is tried there too.
 - A wrecked engine gives no braking and pumps no air. That goes for one that's wrecked partway through a trial stop, too.
-- The mile of an event, or of an early end, is rounded down to a hundredth. So an early end can share its mile with the point before it. If a stop is lost between the two, it's said to be lost "just past" that mile.
+- The mile of an event, of lugging or of an early end is rounded down to a hundredth. So an early end can share its mile with the point before it. If a stop is lost between the two, it's said to be lost "just past" that mile.
 - A habit's account tells of each overspeed and each low air warning, at the mile where it begins. It tells only of the first drum to fade, and the first over the drum limit (the first listed, in a tie). It tells once for each sign where the truck is first over it.
 - Of the events at one moment, the drum limit and then the speed limit are told last. How the run ends always closes the account.
 - "Hottest F" is the hottest drum at any moment of a run, and "top mph" is its highest speed.
-- A driver who holds, snubs or fans eases the engine brake, and then uses up to 450 hp of throttle, to keep from falling below the scripted speed. The engine never lugs or stalls.
+- A driver who holds, snubs or fans eases the engine brake, and then uses up to 450 hp of throttle, to keep from falling below the scripted speed. The engine pulls just as hard however slowly it turns.
 - A line that says to snub or fan starts with the pedal up, and waits for its speed. A snub that has begun goes on to its lower speed, whatever the road does.
 - The figures for drums, air and drag are round teaching figures for a tractor-trailer.
 - The outside air is at 70 F, and drums start at 150 F. They fade from 500 F, down to a tenth of their grip at 950 F. Heat also adds 0.1 in of stroke for each 100 F, and a brake weakens from 2 in of stroke to nothing at 2.75 in.

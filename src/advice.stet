@@ -18,6 +18,7 @@ pub type Flaw =
   | over_drum_limit(Miles)
   | over_speed_limit(Miles)
   | too_high(limit: PostedMph)
+  | lugs(Miles)
 
 pub data Trial { gear: Gear, flaw: Flaw?, has_faded: Bool, hottest_degrees: F64 }
 
@@ -61,12 +62,12 @@ spec fn is_by_the_book(run: Run) -> Bool {
   }
 }
 
-spec fn would_lug(course: Course, gear: Gear) -> Bool {
+spec fn is_too_high(course: Course, gear: Gear) -> Bool {
   any sign in course.limits.signs { gear.top_mph.units > 2 * 10 * sign.mph }
 }
 
 spec fn works(course: Course, gear: Gear, run: Run) -> Bool {
-  is_safe(run) and is_by_the_book(run) and not would_lug(course, gear)
+  is_safe(run) and is_by_the_book(run) and not is_too_high(course, gear) and run.first_lug is none
 }
 
 spec fn works_without_fade(course: Course, gear: Gear, run: Run) -> Bool {
@@ -137,7 +138,7 @@ fn try_gear(course: Course, gear: Gear) -> Trial {
   run = descent.drive(course, trial_habit(course, gear))
   Trial {
     gear,
-    flaw: find_flaw(run) else find_lugging(course, gear),
+    flaw: find_flaw(run) else find_lugging(course, gear, run),
     has_faded: run.has_faded(),
     hottest_degrees: run.peaks.degrees,
   }
@@ -178,12 +179,16 @@ pub fn find_flaw(run: Run) -> Flaw? {
   none
 }
 
-// The simulated engine never lugs, but a real one would at under half of the gear's top speed.
-fn find_lugging(course: Course, gear: Gear) -> Flaw? {
-  claim (result is not none) == would_lug(course, gear)
+// A sign may call for less than half of the gear's top speed, or its trial may fall below that.
+fn find_lugging(course: Course, gear: Gear, trial: Run) -> Flaw? {
+  claim (result is not none) == (is_too_high(course, gear) or trial.first_lug is not none)
 
-  lowest = try course.limits.signs.min_by(sign => sign.mph)
-  if gear.top_mph > lowest.speed() * 2 { :too_high(lowest.mph) } else { none }
+  if course.limits.signs.min_by(sign => sign.mph) is some(lowest)
+      and gear.top_mph > lowest.speed() * 2 {
+    return :too_high(lowest.mph)
+  }
+
+  :lugs(try trial.first_lug)
 }
 
 fn highest_workable(trials: [Trial]) -> Trial? {

@@ -1,9 +1,7 @@
 import ./descent { Event, Incident }
-import ./habits { Driver }
 import ./limits { Sign }
-import ./motion { Rig }
 import ./road { Grade, Percent }
-import ./samples { high, hill, low, middle, posted }
+import ./samples { first_below_half, high, hill, low, middle, posted }
 import ./truck { Speed, Truck }
 
 fn recommended(course: Course) -> Gear? { advise(course).recommended?.gear }
@@ -144,6 +142,14 @@ test "a gear that's too high is told of any other flaw instead" {
   expect try_gear(posted(hill(1, 7), [(0, 20)], 200), high).flaw is some(:over_drum_limit(_))
 }
 
+test "lugging on a climb ranks after every other reason, a sign that's too low included" {
+  var course = hill(0.13, -20)
+  course.road.extend(1, 7)
+  expect try_gear(course, high).flaw is some(:lugs(_))
+  expect try_gear(posted(course, [(1.1, 34)]), high).flaw == :too_high(34)
+  expect try_gear(posted(course, [], 200), high).flaw is some(:over_drum_limit(_))
+}
+
 test "flaws are ranked by their kind, and each has the mile where it first happened" {
   var run = descent.drive(hill(0.1, 3), samples.habit(middle, 30))
   ranks: List<(Incident, Flaw)> = [
@@ -169,21 +175,6 @@ type Crest = Int where 3 <= it <= 20
 type Climb = Int where 8 <= it <= 20
 type Tall = Int where 300 <= it <= 800
 
-// Drives a gear with no signs by a plain loop, and gives the place where its speed first prints as
-// less than half of its top speed.
-fn first_below_half(course: Course, gear: Gear) -> Miles? {
-  mph = trial_mph(gear)
-  var rig = Rig { ..Rig(course.truck, gear, F64(mph)), is_engine_brake_on: true }
-  var driver = Driver(:hold(mph))
-  while rig.feet < F64(course.road.length()) * 5280.0 {
-    rig.step(course, driver.pedals(course, rig))
-    shown = Speed.read(rig.mph.to_fixed(1)) else panic("it's a speed")
-    if shown * 2 < gear.top_mph { return road.to_miles(rig.feet) }
-  }
-
-  none
-}
-
 test "over any crest, the advice is the highest gear that never falls below half of its top speed" (
   hundredths: Crest,
   percent: Climb,
@@ -195,4 +186,9 @@ test "over any crest, the advice is the highest gear that never falls below half
     List.filled_by(3, at => Gear { name: "{at}", top_mph: Speed.units(tenths[at]) })
   pulling = course.truck.gears.filter(gear => first_below_half(course, gear) is none)
   expect recommended(course)?.top_mph == pulling.map(gear => gear.top_mph).max()
+  for gear in course.truck.gears {
+    if try_gear(course, gear).flaw is some(:lugs(mile)) {
+      expect mile == first_below_half(course, gear)
+    }
+  }
 }

@@ -28,6 +28,7 @@ pub data Run {
   events: List<Event>,
   ending: Ending,
   peaks: Peaks,
+  first_lug: Miles? = none,  // This isn't an event, since no habit is judged by it or told of it.
 }
 
 // The highest readings at any moment of a run. Trial stops are no part of it.
@@ -174,6 +175,12 @@ pub fn drive(course: Course, habit: Habit) -> Run {
     every point in result.points { point.rig.gear == habit.gear }
   }
 
+  // If that gear lugs, at the top or at any tick, it's recorded.
+  claim if habit.never_shifts() and result.first_lug is none {
+    not limits.is_lugging(habit.gear, top.mph)
+      and every Trip.step(after, _) returned _ { not limits.is_lugging(habit.gear, after.rig.mph) }
+  }
+
   var trip = Trip {
     rig: Rig(course.truck, habit.gear, F64(habit.mph)),
     driver: Driver(:hold(habit.mph)),
@@ -261,7 +268,13 @@ pub fn drive(course: Course, habit: Habit) -> Run {
       if early_ending(trip.rig) is some(ending) {
         trip.watch(course)
         points.push(check_point(course, road.to_miles(trip.rig.feet), trip.rig))
-        return Run { points, events: trip.events, ending, peaks: trip.peaks }
+        return Run {
+          points,
+          events: trip.events,
+          ending,
+          peaks: trip.peaks,
+          first_lug: trip.first_lug,
+        }
       }
 
       trip.follow_cues(course.truck, habit)
@@ -271,7 +284,7 @@ pub fn drive(course: Course, habit: Habit) -> Run {
     points.push(check_point(course, mile, trip.rig))
   }
 
-  Run { points, events: trip.events, ending: :bottom, peaks: trip.peaks }
+  Run { points, events: trip.events, ending: :bottom, peaks: trip.peaks, first_lug: trip.first_lug }
 }
 
 fn check_point(course: Course, mile: Miles, rig: Rig) -> Point {
@@ -291,6 +304,7 @@ type Trip {
   cues_done: Size = 0,
   events: List<Event> = [],
   peaks: Peaks = Peaks {},
+  first_lug: Miles? = none,
 }
 
 fn Trip.follow_cues(edit self, truck: Truck, habit: Habit) {
@@ -416,6 +430,10 @@ fn Trip.watch(edit self, course: Course) {
     }
   }
 
+  // No lugging is missed, forgotten or made up.
+  claim (@first_lug is not none)
+    == (old @first_lug is not none or limits.is_lugging(@rig.gear, @rig.mph))
+
   // Nothing is made up, and nothing is told twice.
   claim every at, event in @events {
     if at >= (old @events).size {
@@ -431,6 +449,10 @@ fn Trip.watch(edit self, course: Course) {
   }
 
   @peaks.raise_to(@rig)
+  if @first_lug is none and limits.is_lugging(@rig.gear, @rig.mph) {
+    @first_lug = road.to_miles(@rig.feet)
+  }
+
   if course.limits.drum_degrees is some(limit)
       and @rig.drums.find_where(drum => limits.is_too_hot(drum.degrees, limit)) is some(at)
       and not @events.any(event => event.incident is :over_drum_limit(_, _)) {

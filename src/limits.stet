@@ -1,6 +1,6 @@
 // The limits that a lesson teaches to: the road's speed signs, and the school's drum limit.
 import ./road { Miles }
-import ./truck { Mph, Speed }
+import ./truck { Gear, Mph, Speed }
 
 pub type PostedMph = Int where 5 <= it <= 120
 pub type DrumLimit = Int where 200 <= it <= 1000
@@ -60,6 +60,15 @@ pub fn Sign.is_broken_at(self, mph: F64) -> Bool {
   }
 
   in_tenths(mph) > F64(@mph * 10)
+}
+
+// The simulated engine never lugs, but a real one would at under half of the gear's top speed.
+pub fn is_lugging(gear: Gear, mph: F64) -> Bool {
+  // The margins leave the prover room for rounding. The tests cover the exact limit.
+  claim if 0.0 <= mph <= F64(gear.top_mph.units) / 20.0 - 0.051 { result }
+  claim if F64(gear.top_mph.units) / 20.0 + 0.001 <= mph <= 1000.0 { not result }
+
+  in_tenths(mph) * 2.0 < F64(gear.top_mph.units)
 }
 
 // Heat is judged to the nearest degree.

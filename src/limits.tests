@@ -21,3 +21,11 @@ test "a drum is over a limit just when it's printed as over it" {
   degrees = each(450.0, 450.4999, 450.5, 451.0)
   expect is_too_hot(degrees, 450) == (wording.rounded(degrees) == "451")
 }
+
+test "a gear lugs just when its speed is printed as less than half of its top speed" {
+  even = Gear { name: "even", top_mph: 40 }
+  expect is_lugging(even, 19.9499) and not is_lugging(even, each(19.95, 20.0))
+
+  odd = Gear { name: "odd", top_mph: 40.1 }
+  expect is_lugging(odd, 20.0499) and not is_lugging(odd, 20.05)
+}

@@ -124,6 +124,7 @@ fn describe_flaw(flaw: Flaw) -> Text {
     :over_drum_limit(at) => "over the drum limit at {mile(at)}"
     :over_speed_limit(at) => "over the speed limit at {mile(at)}"
     :too_high(limit) => "too high for the {limit} mph limit"
+    :lugs(at) => "lugs the engine at {mile(at)}"
   }
 }
 

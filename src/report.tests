@@ -55,8 +55,8 @@ test "any lesson gets a report, with one verdict and no broken number" (sample: 
   expect text.words().all(word => word == "-" or not word.starts_with("-"))
 }
 
-// Whether the printed account is of a truck that got down, always able to stop, with no overspeed
-// and no low air.
+// Whether the printed account is of a truck that got down, always able to stop, with no overspeed,
+// no low air and no lugging.
 fn reads_as_safe(course: Course, gear_name: Str, mph: Str) -> Bool {
   text = "habit Student\nstart in gear {gear_name} at {mph} mph\nengine brake on"
   student = script.parse_habits(course, lines.split(text))[0]
@@ -67,6 +67,7 @@ fn reads_as_safe(course: Course, gear_name: Str, mph: Str) -> Bool {
     and not story.contains("over its limit")
     and not story.contains("low air warning")
     and not run.points.any(point => point.stop is :overspeeding(_))
+    and samples.first_below_half(course, student.gear) is none
 }
 
 test "a student who copies the printed advice is safe, and isn't in any higher gear" (
@@ -100,6 +101,7 @@ test "each gear's row says why it does or doesn't work" {
     :over_drum_limit(2.77),
     :over_speed_limit(0),
     :too_high(25),
+    :lugs(1.71),
   ]
   trials = [works, fades][..] + flaws.map(flaw => Trial { ..fades, flaw })
   expect gear_choice(hill(4, 6), Advice { trials, recommended: fades, highest_without_fade: none })
@@ -115,6 +117,7 @@ test "each gear's row says why it does or doesn't work" {
          3  18.0        612  over the drum limit at mile 2.77
          3  18.0        612  over the speed limit at mile 0
          3  18.0        612  too high for the 25 mph limit
+         3  18.0        612  lugs the engine at mile 1.71
 
       Highest workable gear: 3, at 18.0 mph.
       Its drums fade, which leaves less for an emergency. No listed gear works without

@@ -1,10 +1,10 @@
 // Trucks and roads that the tests share.
 import ./drums { Stroke }
-import ./habits { Action, Cue, Habit }
+import ./habits { Action, Cue, Driver, Habit }
 import ./limits { DrumLimit, PostedMph, Sign }
 import ./motion { Course, Rig }
 import ./road { Grade, Length, Miles, Road }
-import ./truck { Brake, Gear, Mph, Truck }
+import ./truck { Brake, Gear, Mph, Speed, Truck }
 
 pub const low = Gear { name: "low", top_mph: 20 }
 pub const middle = Gear { name: "middle", top_mph: 40 }
@@ -48,4 +48,19 @@ pub fn out_of_air(take rig: Rig) -> Rig {
   }
 
   rig
+}
+
+// Drives a gear with no signs by a plain loop, and gives the place where its speed first prints as
+// less than half of its top speed.
+pub fn first_below_half(course: Course, gear: Gear) -> Miles? {
+  mph = Speed.units(gear.top_mph.units * 9 / 10)
+  var rig = Rig { ..Rig(course.truck, gear, F64(mph)), is_engine_brake_on: true }
+  var driver = Driver(:hold(mph))
+  while rig.feet < F64(course.road.length()) * 5280.0 {
+    rig.step(course, driver.pedals(course, rig))
+    shown = Speed.read(rig.mph.to_fixed(1)) else panic("it's a speed")
+    if shown * 2 < gear.top_mph { return road.to_miles(rig.feet) }
+  }
+
+  none
 }
