@@ -157,3 +157,10 @@ test "a gear isn't recommended for coasting over a climb, but a habit may" with 
     expect output.contains("Takes a run at it      4.2     72.0        388  works\n")
   })
 }
+
+test "a crawler gear works where the road starts steep, or turns steep" with scenarios {
+  (name, advised) = each(("crawler", "1, at 4.5 mph"), ("level-then-steep", "2, at 6.3 mph"))
+  with_tool(() => {
+    expect printed(case_file("{name}.lesson")).contains("Highest workable gear: {advised}.")
+  })
+}
