@@ -2,7 +2,7 @@ import ./descent { Event, Incident }
 import ./limits { Sign }
 import ./road { Grade, Percent }
 import ./samples { first_below_half, high, hill, low, middle, posted }
-import ./truck { Speed, Truck }
+import ./truck { Horsepower, Speed, Truck }
 
 fn recommended(course: Course) -> Gear? { advise(course).recommended?.gear }
 
@@ -191,4 +191,21 @@ test "over any crest, the advice is the highest gear that never falls below half
       expect mile == first_below_half(course, gear)
     }
   }
+}
+
+type Downgrade = Grade where 0 <= it <= 20
+type SlowMph = Speed where 3 <= it <= 20
+
+// Ten cold brakes hold this truck on any of these grades, with air to spare.
+test "a gear that the driver holds at a steady speed isn't refused, however the grade changes" (
+  grades: [Downgrade; 3],
+  top_mph: SlowMph,
+  engine_brake_hp: Horsepower,
+) {
+  var course = hill(0.01, grades[0])
+  for grade in grades[1..] { course.road.extend(0.01, grade) }
+  course.truck.engine_brake_hp = engine_brake_hp
+  gear = Gear { name: "slow", top_mph }
+  expect descent.drive(course, trial_habit(course, gear)).peaks.mph < F64(trial_mph(gear)) + 0.001
+  expect try_gear(course, gear).flaw is none
 }
