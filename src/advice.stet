@@ -88,7 +88,7 @@ pub fn advise(course: Course) -> Advice {
     points.map(point => point.mile) == course.road.checked_miles()
       and identical(points[0].rig.mph, F64(pace.held_mph(course.limits, trial_mph(best.gear), 0)))
       and every point in points {
-        point.rig.gear == best.gear and try_stop(course, point.rig) is :clean(_)
+        point.rig.gear == best.gear and try_stop(course, point.rig, point.driver) is :clean(_)
       }
   }
 

@@ -48,12 +48,15 @@ test "a gear that the engine holds isn't recommended if the brakes can't stop th
   expect advice.trials.all(trial => trial.flaw == :no_stop(0))
 }
 
+// The climb slows the truck, so the driver is still on the throttle at the crest.
 test "a gear isn't recommended if the stop would overspeed the engine" {
-  var course = hill(0.1, 0)
+  var course = hill(0.01, -22)
   course.road.extend(0.01, 25)
+  crawler = Gear { name: "crawler", top_mph: 10 }
   course.truck.engine_brake_hp = 0
-  course.truck.gears = [low]
-  expect try_gear(course, low).flaw == :stop_overspeeds(0.1)
+  course.truck.gears = [crawler]
+  expect descent.drive(course, trial_habit(course, crawler)).events.is_empty()
+  expect try_gear(course, crawler).flaw == :stop_overspeeds(0.01)
   expect recommended(course) is none
 }
 

@@ -21,7 +21,7 @@ pub type Incident =
   | over_speed_limit(Sign)
 
 pub data Event { mile: Miles, mph: F64, incident: Incident }
-pub data Point { mile: Miles, rig: Rig, stop: Stop }
+pub data Point { mile: Miles, rig: Rig, driver: Driver, stop: Stop }
 
 pub data Run {
   points: List<Point>,  // If the run ends early, the last of them is where it ends.
@@ -129,7 +129,7 @@ pub fn drive(course: Course, habit: Habit) -> Run {
   // Each stop was tried on the tick that the truck got there, with the speed, heat and air that it
   // had. The truck goes no further than the last point.
   spec top = Rig(course.truck, habit.gear, F64(habit.mph))
-  claim every point in result.points { point.stop == try_stop(course, point.rig) }
+  claim every point in result.points { point.stop == try_stop(course, point.rig, point.driver) }
   claim is_same_state(result.points[0].rig, top)
   claim every Trip.step(after, _) returned _ {
     are_true_to(result.points, checked, after.rig)
@@ -267,7 +267,7 @@ pub fn drive(course: Course, habit: Habit) -> Run {
       trip.step(course)
       if early_ending(trip.rig) is some(ending) {
         trip.watch(course)
-        points.push(check_point(course, road.to_miles(trip.rig.feet), trip.rig))
+        points.push(trip.check_point(course, road.to_miles(trip.rig.feet)))
         return Run {
           points,
           events: trip.events,
@@ -281,14 +281,10 @@ pub fn drive(course: Course, habit: Habit) -> Run {
       trip.watch(course)
     }
 
-    points.push(check_point(course, mile, trip.rig))
+    points.push(trip.check_point(course, mile))
   }
 
   Run { points, events: trip.events, ending: :bottom, peaks: trip.peaks, first_lug: trip.first_lug }
-}
-
-fn check_point(course: Course, mile: Miles, rig: Rig) -> Point {
-  Point { mile, rig, stop: try_stop(course, rig) }
 }
 
 fn early_ending(rig: Rig) -> Ending? {
@@ -305,6 +301,10 @@ type Trip {
   events: List<Event> = [],
   peaks: Peaks = Peaks {},
   first_lug: Miles? = none,
+}
+
+fn Trip.check_point(self, course: Course, mile: Miles) -> Point {
+  Point { mile, rig: @rig, driver: @driver, stop: try_stop(course, @rig, @driver) }
 }
 
 fn Trip.follow_cues(edit self, truck: Truck, habit: Habit) {

@@ -192,6 +192,15 @@ test "a limit that's broken only at the first moment, or only at the last, is re
   expect runaway.incidents() == [:overspeed, :over_speed_limit(Sign { ..sign, mile: 0.4 })]
 }
 
+test "a line that has just taken effect counts in the stop there, but hasn't moved the pedal yet" {
+  at = each(0, 5)
+  course = hill(0.1, 0)
+  plain = drive(course, habit(middle, 35)).points[at]
+  cued = drive(course, habit(middle, 35, [(Miles.units(at), :style(:drag(60)))])).points[at]
+  expect cued.rig == plain.rig and cued.rig.air.applied_psi == 0.0
+  expect plain.stop is :clean(long) and cued.stop is :clean(short) and short < long - 10
+}
+
 test "a trial stop breaks no limit" {
   // A stop from 60 mph adds over 60 F, and the truck gains speed before its brakes bite.
   course = posted(hill(0.01, 6), [(0, 60)], 200)
@@ -207,8 +216,14 @@ test "the drum that's named is the first over the limit, and not the first liste
 // A made-up run, with a point at each whole mile.
 fn run_of(stops: [Stop]) -> Run {
   rig = Rig(hill(1, 0).truck, low, 10.0)
-  points =
-    List.filled_by(stops.size, at => Point { mile: Miles.units(at * 100), rig, stop: stops[at] })
+  driver = Driver(:no_brakes)
+  points = List.filled_by(stops.size, at => Point {
+    mile: Miles.units(at * 100),
+    rig,
+    driver,
+    stop: stops[at],
+  })
+
   Run { points, events: [], ending: :bottom, peaks: Peaks {} }
 }
 

@@ -61,6 +61,12 @@ pub fn Driver.pedals(edit self, course: Course, rig: Rig) -> Pedals {
   }
 }
 
+// The pressure that the driver would ask for in the next tick. Asking starts no snub or jab.
+pub fn Driver.next_psi(self, course: Course, rig: Rig) -> F64 {
+  var driver = self
+  driver.pedals(course, rig).psi()
+}
+
 // The speed after one tick of firm braking.
 fn firmly_slowed(mph: F64) -> F64 { mph - firm_mph_per_second * motion.tick_seconds }
 

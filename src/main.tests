@@ -106,7 +106,7 @@ test "a student isn't sent on to a nearer marker where the truck can't stop" wit
     expect printed(lesson_text)
       == case_file("markers-half-mile.report")
         .replace("every 0.5", "every 2")
-        .replace("the mile 5 marker, in 639 ft", "the mile 4 marker, in 301 ft")
+        .replace("the mile 5 marker, in 636 ft", "the mile 4 marker, in 301 ft")
   })
 }
 

@@ -46,6 +46,10 @@ pub data Rig {
 // `min_mph`.
 pub type Pedals = brake(psi: F64) | throttle(min_mph: F64) | neither
 
+pub fn Pedals.psi(self) -> F64 {
+  if self is :brake(psi) { psi } else { 0.0 }
+}
+
 // The truck at the top.
 pub fn Rig.new(truck: Truck, gear: Gear, mph: F64) -> Rig {
   Rig { mph, gear, air: Air(), drums: truck.brakes.map(brake => Drum(brake.stroke)) }
@@ -108,7 +112,7 @@ fn Rig.step_air(edit self, pedals: Pedals) {
   tank_volume = tank_cubic_inches_per_brake * F64(@drums.size)
   volume_ratio = @drums.sum(drum => drum.chamber_volume()) / tank_volume
   if not @is_engine_wrecked { @air.pump(@mph / F64(@gear.top_mph), tick_seconds) }
-  @air.apply(if pedals is :brake(psi) { psi } else { 0.0 }, volume_ratio)
+  @air.apply(pedals.psi(), volume_ratio)
 }
 
 pub fn Rig.step(edit self, course: Course, pedals: Pedals) {

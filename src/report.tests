@@ -452,7 +452,7 @@ test "the sample's limits bring its advice down to a gear with cool drums" {
 test "the sample's runaway is told as README.md shows it" {
   parsed = lesson.parse(long_grade.utf8_lossy())
   text = account.render(parsed.course, "Rides", descent.drive(parsed.course, parsed.habits[1]))
-  expect text.contains(" 5.00  7% down     9   45  1549         32      122      633 ft\n")
+  expect text.contains(" 5.00  7% down     9   45  1549         32      122      630 ft\n")
   expect text.contains(" 3.00    482    482   *511   *511    482   467   441   441   264  186\n")
   expect text.contains("At mile 2.92, drum 2L is the first to fade.\n")
   expect text.contains("At mile 6.9, the engine goes over its limit, at 61 mph.\n")

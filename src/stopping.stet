@@ -1,8 +1,10 @@
 // Asks whether the truck could stop, by trying an emergency stop on a copy of it.
 import ./air
+import ./habits { Driver }
 import ./motion { Course, Rig, Room }
 
-// Air takes half a second to reach the brakes, and until then they press as they did.
+// Full pedal takes half a second to reach the brakes. Until then they press as they did, or as the
+// driver was about to press them, if that's harder.
 const lag_ticks = motion.ticks_per_second / 2
 
 // A truck that's still creeping after five minutes of full pedal hasn't stopped.
@@ -16,7 +18,7 @@ pub type Stop =
 // The margin leaves the prover room for rounding. The tests cover the exact limit.
 spec fn fits_easily(distance: F64, room: Room) -> Bool { 0.0 <= distance <= F64(room) - 0.001 }
 
-pub fn try_stop(course: Course, start: Rig) -> Stop {
+pub fn try_stop(course: Course, start: Rig, driver: Driver) -> Stop {
   // A stop always fits in the room that the lesson allows.
   claim if result is :clean(feet) | :overspeeding(feet) { 0 <= feet <= course.stopping_feet }
 
@@ -48,7 +50,7 @@ pub fn try_stop(course: Course, start: Rig) -> Stop {
         or (end.mph == 0.0 and not end.is_held(course)))
   }
 
-  // It's one unbroken run from `start`: half a second of the pedal as it was, and then all of it.
+  // It's one unbroken run from `start`: half a second of one pressure, and then full pedal.
   claim before Rig.step(rig, on, pedals) {
     identical(on, course)
       and (if Rig.step called {
@@ -56,9 +58,19 @@ pub fn try_stop(course: Course, start: Rig) -> Stop {
       } else {
         identical(rig, start)
       })
-      and pedals == :brake(if rig.ticks - start.ticks < 5 { start.air.applied_psi } else { 125.0 })
+      and identical(
+        pedals,
+        :brake(
+          if rig.ticks - start.ticks < 5 {
+            max(start.air.applied_psi, driver.next_psi(course, start))
+          } else {
+            125.0
+          }
+        ),
+      )
   }
 
+  lag_psi = max(start.air.applied_psi, driver.next_psi(course, start))
   var rig = copy start
   var has_overspeeded = course.truck.overspeeds(start.gear, start.mph)
   for tick in 0..max_ticks {
@@ -66,7 +78,7 @@ pub fn try_stop(course: Course, start: Rig) -> Stop {
       == (course.truck.overspeeds(start.gear, start.mph)
         or any Rig.step(after, _, _) returned _ { course.truck.overspeeds(start.gear, after.mph) })
 
-    rig.step(course, :brake(if tick < lag_ticks { start.air.applied_psi } else { air.full_psi }))
+    rig.step(course, :brake(if tick < lag_ticks { lag_psi } else { air.full_psi }))
     if course.truck.overspeeds(rig.gear, rig.mph) { has_overspeeded = true }
 
     feet = feet_within(course.stopping_feet, rig.feet - start.feet) else return :impossible

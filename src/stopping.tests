@@ -1,8 +1,11 @@
 import ./samples { high, hill, low, middle, out_of_air }
 import ./truck { Gear }
 
+// A stop by a driver who wasn't about to brake.
+fn stop_of(course: Course, rig: Rig) -> Stop { try_stop(course, rig, Driver(:no_brakes)) }
+
 fn stop_from(course: Course, gear: Gear, mph: F64) -> Stop {
-  try_stop(course, Rig(course.truck, gear, mph))
+  stop_of(course, Rig(course.truck, gear, mph))
 }
 
 test "a cold stop on the level takes the distance that's worked out by hand" {
@@ -28,10 +31,24 @@ test "a pedal that's already down, or an engine brake that's on, shortens a stop
   var pressed = copy coasting
   pressed.air.apply(20.0, 0.1)
 
-  :overspeeding(plain) = try_stop(course, coasting) else panic("it gains speed in the lag")
-  expect try_stop(course, pressed) is :clean(feet) and feet < plain
-  expect try_stop(course, Rig { ..coasting, is_engine_brake_on: true }) is :clean(feet)
+  :overspeeding(plain) = stop_of(course, coasting) else panic("it gains speed in the lag")
+  expect stop_of(course, pressed) is :clean(feet) and feet < plain
+  expect stop_of(course, Rig { ..coasting, is_engine_brake_on: true }) is :clean(feet)
     and feet < plain
+}
+
+test "a stop begins with the pressure that it had or that the driver was about to use, if higher" {
+  course = hill(1, 6)
+  coasting = Rig(course.truck, high, 60.0)
+  var pressed = copy coasting
+  pressed.air.apply(20.0, 0.086)  // This takes as much air as these brakes do.
+
+  // By hand, 20 psi is 6,000 lb of brakes, and 60 psi is 22,800. Over half a second they take off
+  // 1.2 and 4.6 of 89 ft/s. At 17.2 ft/s each second, that saves 7 and 24 ft.
+  :clean(plain) = stop_of(course, coasting) else panic("cold brakes stop")
+  (rig, asked, saved) = each((coasting, 20, 7), (pressed, 10, 7), (pressed, 60, 24))
+  expect try_stop(course, rig, Driver(:drag(asked))) is :clean(feet)
+    and (plain - feet - saved).abs() <= 1
 }
 
 test "a stop isn't clean if a steeper stretch overspeeds the engine long after the brakes bite" {
@@ -47,7 +64,7 @@ test "faded drums can't stop the truck" {
   course = hill(1, 6)
   var rig = Rig(course.truck, high, 60.0)
   for edit drum in rig.drums { drum.absorb(750.0 * 15_000.0, 0.0, 0.0) }
-  expect try_stop(course, rig) == :impossible
+  expect stop_of(course, rig) == :impossible
 }
 
 test "low air makes a stop longer" {
@@ -55,13 +72,13 @@ test "low air makes a stop longer" {
   var rig = Rig(course.truck, high, 60.0)
   rig.air.apply(125.0, 1.0)
   rig.air.apply(0.0, 1.0)
-  expect try_stop(course, rig) is :clean(430..=470)
+  expect stop_of(course, rig) is :clean(430..=470)
 }
 
 test "creeping against the engine isn't a stop" {
   course = hill(1, 0.8, stroke: 4)
   creeping = Rig { ..Rig(course.truck, low, 2.0), is_engine_brake_on: true }
-  expect try_stop(course, creeping) == :impossible
+  expect stop_of(course, creeping) == :impossible
 }
 
 test "running out of speed on a climb is a stop only if the brakes can hold the truck" {
@@ -90,5 +107,5 @@ test "the brakes have to hold the truck where it comes to rest, and not where it
 
 test "the spring brakes stop and hold a truck that's out of air" {
   course = hill(1, 10)
-  expect try_stop(course, out_of_air(Rig(course.truck, high, 20.0))) is :clean(_)
+  expect stop_of(course, out_of_air(Rig(course.truck, high, 20.0))) is :clean(_)
 }

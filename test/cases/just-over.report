@@ -9,7 +9,7 @@ Drum limit: 245 F.
 Habit: Just over
 ================
 mile    ahead  gear  mph   rpm  pedal psi  air psi  full stop
-0.00  7% down     5   30  1756          0      125      90 ft
+0.00  7% down     5   30  1756          0      125      89 ft
 1.00  7% down     5   30  1756         11      124      90 ft
 1.10  7% down     5   30  1756         11      124      90 ft
 

@@ -8,12 +8,12 @@ Markers: every 0.5 miles.
 Habit: Rides the brakes
 =======================
 mile    ahead  gear  mph   rpm  pedal psi  air psi   full stop
-0.00  3% down     9   45  1549          0      125      176 ft
-1.00  6% down     9   45  1549         10      124      187 ft
+0.00  3% down     9   45  1549          0      125      175 ft
+1.00  6% down     9   45  1549         10      124      185 ft
 2.00  6% down     9   45  1549         17      123      189 ft
 3.00  6% down     9   45  1549         18      123      205 ft
 4.00  6% down     9   45  1549         22      123      301 ft
-5.00  7% down     9   45  1549         32      122      639 ft
+5.00  7% down     9   45  1549         32      122      636 ft
 6.00  7% down     9   45  1549         85      116  CAN'T STOP
 7.00  7% down     9   64  2208        113      113  CAN'T STOP
 
@@ -42,7 +42,7 @@ At mile 2.92, drum 2L is the first to fade.
 At mile 6.89, the engine goes over its limit, at 61 mph.
 At mile 7, the truck reaches the bottom at 64 mph.
 No stop is possible from mile 5.28 to mile 7.
-Last point where it could still stop: the mile 5 marker, in 639 ft.
+Last point where it could still stop: the mile 5 marker, in 636 ft.
 
 Comparing the habits
 ====================

@@ -8,7 +8,7 @@ Markers: every 0.2 miles.
 Habit: Rides the brakes
 =======================
 mile    ahead  gear  mph   rpm  pedal psi  air psi   full stop
-0.00  8% down     6   40  1680          0      125      160 ft
+0.00  8% down     6   40  1680          0      125      155 ft
 1.00  8% down     6   40  1680         20      123      161 ft
 2.00  8% down     6   40  1680         21      123      180 ft
 3.00  8% down     6   40  1680         31      122      335 ft

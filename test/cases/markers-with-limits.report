@@ -10,7 +10,7 @@ Markers: every 1 mile.
 Habit: Rides the brakes
 =======================
 mile    ahead  gear  mph   rpm  pedal psi  air psi   full stop
-0.00  8% down     6   40  1680          0      125      174 ft
+0.00  8% down     6   40  1680          0      125      169 ft
 1.00  8% down     6   40  1680         21      123      176 ft
 2.00  8% down     6   40  1680         24      123      224 ft
 3.00  8% down     6   40  1680         41      121      592 ft
@@ -45,7 +45,7 @@ Last point where it could still stop: the mile 3 marker, in 592 ft.
 Habit: Gears down
 =================
 mile    ahead  gear  mph   rpm  pedal psi  air psi  full stop
-0.00  8% down     4   18  1718          0      125      41 ft
+0.00  8% down     4   18  1718          0      125      40 ft
 1.00  8% down     4   18  1718         10      124      40 ft
 2.00  8% down     4   18  1718         10      124      40 ft
 3.00  8% down     4   18  1718         11      124      40 ft

@@ -9,8 +9,8 @@ Drum limit: 450 F.
 Habit: Recommended
 ==================
 mile    ahead  gear  mph   rpm  pedal psi  air psi  full stop
-0.00  6% down     6   45  1890          0      125     182 ft
-1.00  6% down     6   45  1890          9      124     181 ft
+0.00  6% down     6   45  1890          0      125     181 ft
+1.00  6% down     6   45  1890          9      124     176 ft
 2.00  6% down     6   25  1050         14      122      67 ft
 3.00  6% down     6   45  1890         10      121     190 ft
 
@@ -34,7 +34,7 @@ Last point where it could still stop: mile 3, in 190 ft.
 Habit: Brakes at the sign
 =========================
 mile    ahead  gear  mph   rpm  pedal psi  air psi  full stop
-0.00  6% down     6   45  1890          0      125     182 ft
+0.00  6% down     6   45  1890          0      125     181 ft
 1.00  6% down     6   45  1890          9      124     181 ft
 2.00  6% down     6   25  1050         14      122      67 ft
 3.00  6% down     6   25  1050         14      122      68 ft
@@ -60,7 +60,7 @@ Last point where it could still stop: mile 3, in 68 ft.
 Habit: No engine brake
 ======================
 mile    ahead  gear  mph   rpm  pedal psi  air psi  full stop
-0.00  6% down     6   46  1932          0      125     195 ft
+0.00  6% down     6   46  1932          0      125     192 ft
 1.00  6% down     6   46  1932         14      124     196 ft
 2.00  6% down     6   46  1932         14      124     199 ft
 3.00  6% down     6   46  1932         15      124     204 ft
