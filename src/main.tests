@@ -164,3 +164,11 @@ test "a crawler gear works where the road starts steep, or turns steep" with sce
     expect printed(case_file("{name}.lesson")).contains("Highest workable gear: {advised}.")
   })
 }
+
+test "a stop is possible on low air, if the spring brakes would halt the truck" with scenarios {
+  with_tool(() => {
+    output = printed(case_file("fans.lesson"))
+    expect output.contains("A stop is possible at every checked point of this run.")
+    expect output.contains("605  doesn't get past mile 2.31\n")
+  })
+}
