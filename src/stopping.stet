@@ -50,6 +50,12 @@ pub fn try_stop(course: Course, start: Rig, driver: Driver) -> Stop {
         or (end.mph == 0.0 and not end.is_held(course)))
   }
 
+  // After its first half second, the shoes are pressed at least as hard as the springs press them,
+  // and as the air does.
+  claim every Rig.step(after, _, _) returned _ {
+    if after.ticks - start.ticks > 5 { after.air.braking_psi() >= max(40.0, after.air.applied_psi) }
+  }
+
   // It's one unbroken run from `start`: half a second of one pressure, and then full pedal.
   claim before Rig.step(rig, on, pedals) {
     identical(on, course)

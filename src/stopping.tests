@@ -1,3 +1,4 @@
+import ./road { Percent }
 import ./samples { high, hill, low, middle, out_of_air }
 import ./truck { Gear }
 
@@ -108,4 +109,30 @@ test "the brakes have to hold the truck where it comes to rest, and not where it
 test "the spring brakes stop and hold a truck that's out of air" {
   course = hill(1, 10)
   expect stop_of(course, out_of_air(Rig(course.truck, high, 20.0))) is :clean(_)
+}
+
+type Presses = Int where 8 <= it <= 18
+type Downgrade = Int where 0 <= it <= 10
+type Cruise = Int where 5 <= it <= 60
+
+test "however little air is left, a stop is no longer than the spring brakes alone would make it" (
+  presses: Presses,
+  percent: Downgrade,
+  mph: Cruise,
+) {
+  course = Course { ..hill(2, Percent.units(100 * percent)), stopping_feet: 5280 }
+  var start = Rig(course.truck, high, F64(mph))
+
+  // The tanks are left with 22 to 58 psi.
+  for _ in 0..presses {
+    start.air.apply(125.0, 0.1)
+    start.air.apply(0.0, 0.1)
+  }
+
+  var sprung = copy start
+  for _ in 0..5 { sprung.step(course, :neither) }
+  sprung = out_of_air(sprung)
+  while sprung.mph > 0.0 { sprung.step(course, :neither) }
+
+  expect stop_of(course, start) is :clean(feet) and F64(feet) <= sprung.feet.ceil()
 }
