@@ -26,7 +26,7 @@
 - The checked points are the top and every hundredth of a mile.
 - The truck moves a tenth of a second at a time, so a stop is tried up to that much past its point.
 - The engine is judged in whole rpm, so less than half an rpm over its limit isn't an overspeed.
-- A trial stop is full pedal in the current gear, with the engine brake as it was. For the first half second it keeps one pedal pressure: the one that it had, or the one that the driver would ask for in the next tenth of a second, whichever is higher. Lines that have just taken effect count. The "pedal psi" column is the one that it had.
+- A trial stop is full pedal and the spring brakes, in the current gear, with the engine brake as it was. As in a run, the harder of the two presses the shoes. Before that, for half a second, it keeps one pedal pressure: the one that it had, or the one that the driver would ask for in the next tenth of a second, whichever is higher. Lines that have just taken effect count. The "pedal psi" column is the one that it had.
 - A stop doesn't count if it takes over five minutes, or if the brakes then can't hold the truck on the grade.
 - A stop that overspeeds the engine rules a gear out, but still counts for a habit's last point, and is marked there.
 - A gear's result is the first of these that applies, at the mile where it first happened: a stop that fails or overspeeds, an overspeed between checked points, not reaching the bottom, the low air warning, a drum over the drum limit, and the truck over a speed limit. Next comes a top speed of more than twice the lowest posted limit, which has no mile. Last comes lugging the engine, which is being below half of the gear's top speed at any moment. Exactly half is allowed.

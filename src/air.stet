@@ -43,6 +43,8 @@ pub fn Air.apply(edit self, wanted_psi: F64, volume_ratio: F64) {
   if @tank_psi < springs_on_psi { @are_springs_on = true }
 }
 
+pub fn Air.set_springs(edit self) { @are_springs_on = true }
+
 // Runs the compressor. `revs` is the engine's speed as a share of its limit.
 pub fn Air.pump(edit self, revs: F64, seconds: F64) {
   require revs * seconds >= 0.0

@@ -43,11 +43,15 @@ pub data Rig {
 }
 
 // What the driver's feet do. The throttle is used only to keep the truck from falling below
-// `min_mph`.
-pub type Pedals = brake(psi: F64) | throttle(min_mph: F64) | neither
+// `min_mph`. An emergency is full pedal, with the spring brakes set too.
+pub type Pedals = brake(psi: F64) | throttle(min_mph: F64) | neither | emergency
 
 pub fn Pedals.psi(self) -> F64 {
-  if self is :brake(psi) { psi } else { 0.0 }
+  match self {
+    :brake(psi) => psi
+    :emergency => air.full_psi
+    :throttle(_) | :neither => 0.0
+  }
 }
 
 // The truck at the top.
@@ -113,11 +117,13 @@ fn Rig.step_air(edit self, pedals: Pedals) {
   volume_ratio = @drums.sum(drum => drum.chamber_volume()) / tank_volume
   if not @is_engine_wrecked { @air.pump(@mph / F64(@gear.top_mph), tick_seconds) }
   @air.apply(pedals.psi(), volume_ratio)
+  if pedals is :emergency { @air.set_springs() }
 }
 
 pub fn Rig.step(edit self, course: Course, pedals: Pedals) {
   claim @ticks == old @ticks + 1
   claim @gear == old @gear and @is_engine_brake_on == old @is_engine_brake_on
+  claim if pedals is :emergency { @air.are_springs_on }
 
   @step_air(pedals)
 

@@ -1,5 +1,4 @@
 // Asks whether the truck could stop, by trying an emergency stop on a copy of it.
-import ./air
 import ./habits { Driver }
 import ./motion { Course, Rig, Room }
 
@@ -56,7 +55,8 @@ pub fn try_stop(course: Course, start: Rig, driver: Driver) -> Stop {
     if after.ticks - start.ticks > 5 { after.air.braking_psi() >= max(40.0, after.air.applied_psi) }
   }
 
-  // It's one unbroken run from `start`: half a second of one pressure, and then full pedal.
+  // It's one unbroken run from `start`: half a second of one pressure, and then full pedal and
+  // the spring brakes.
   claim before Rig.step(rig, on, pedals) {
     identical(on, course)
       and (if Rig.step called {
@@ -64,16 +64,11 @@ pub fn try_stop(course: Course, start: Rig, driver: Driver) -> Stop {
       } else {
         identical(rig, start)
       })
-      and identical(
-        pedals,
-        :brake(
-          if rig.ticks - start.ticks < 5 {
-            max(start.air.applied_psi, driver.next_psi(course, start))
-          } else {
-            125.0
-          }
-        ),
-      )
+      and (if rig.ticks - start.ticks < 5 {
+        identical(pedals, :brake(max(start.air.applied_psi, driver.next_psi(course, start))))
+      } else {
+        pedals is :emergency and pedals.psi() == 125.0
+      })
   }
 
   lag_psi = max(start.air.applied_psi, driver.next_psi(course, start))
@@ -84,7 +79,7 @@ pub fn try_stop(course: Course, start: Rig, driver: Driver) -> Stop {
       == (course.truck.overspeeds(start.gear, start.mph)
         or any Rig.step(after, _, _) returned _ { course.truck.overspeeds(start.gear, after.mph) })
 
-    rig.step(course, :brake(if tick < lag_ticks { lag_psi } else { air.full_psi }))
+    rig.step(course, if tick < lag_ticks { :brake(lag_psi) } else { :emergency })
     if course.truck.overspeeds(rig.gear, rig.mph) { has_overspeeded = true }
 
     feet = feet_within(course.stopping_feet, rig.feet - start.feet) else return :impossible
