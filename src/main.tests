@@ -172,3 +172,13 @@ test "a stop is possible on low air, if the spring brakes would halt the truck" 
     expect output.contains("605  doesn't get past mile 2.31\n")
   })
 }
+
+test "a stop at an early end isn't blamed on the point a few feet before it" with scenarios {
+  (name, verdict) = each(
+    ("wrecked-just-past", "can't stop just past mile 1"),
+    ("level-then-steep", "a stop just past mile 0.5 overspeeds the engine"),
+  )
+  with_tool(() => {
+    expect printed(case_file("{name}.lesson")).contains("150  {verdict}\n")
+  })
+}
