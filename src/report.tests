@@ -185,6 +185,42 @@ test "any run is checked wherever it went, and no more than a tick late" (sample
   }
 }
 
+type Outcome = clean | overspeeding | impossible
+
+// A made-up run that ends early, either on reaching mile 0.03 or short of it.
+test "both tables name the first stop at fault, and never a mile where the stop was clean" (
+  outcomes: [Outcome; 4],
+  ends_short: Bool,
+) {
+  course = hill(0.03, 3)
+  var run = descent.drive(course, samples.habit(samples.middle, 30))
+  run.ending = :engine_wrecked
+  if ends_short { run.points[3].mile = 0.02 }
+  for at, outcome in outcomes {
+    run.points[at].stop = match outcome {
+      :clean => :clean(90)
+      :overspeeding => :overspeeding(90)
+      :impossible => :impossible
+    }
+  }
+
+  fault = run.points.first_where(point => point.stop is not :clean(_)) else return
+  at_that_mile = run.points.first_where(point => point.mile == fault.mile) else panic("it has one")
+  word = if at_that_mile.stop is :clean(_) { "just past" } else { "at" }
+  place = "{word} mile {F64(fault.mile)}"
+  verdict = if fault.can_stop() {
+    "a stop {place} overspeeds the engine"
+  } else {
+    "can't stop {place}"
+  }
+
+  expect habit_row("Any", run).last() == verdict
+
+  var gears = advice.advise(course)
+  gears.trials[0].flaw = advice.find_flaw(run)
+  expect gear_choice(course, gears).contains("  {verdict}\n")
+}
+
 type Tenths = Int where 1 <= it <= 6
 type Gap = Int where 1 <= it <= 50
 type Slope = Int where 0 <= it <= 9
