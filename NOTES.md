@@ -40,7 +40,7 @@
 - The highest gear is the one with the highest top speed, whatever its name or its place in the list. Of two with the same top speed, the first listed is recommended.
 - A run ends early if the truck falls below 1 mph, or if its engine passes one and a half times its limit and is wrecked. A stop is tried there too.
 - A wrecked engine gives no braking and pumps no air. That goes for one that's wrecked partway through a trial stop, too.
-- The mile of an event, of lugging or of an early end is rounded down to a hundredth. So an early end can share its mile with the point before it. If a stop is lost between the two, it's said to be lost "just past" that mile.
+- The mile of an event, of lugging or of an early end is rounded down to a hundredth. So an early end can share its mile with the point before it. If a stop is lost between the two, it's said to be lost "just past" that mile. Both tables say "just past" too, if the stop at fault is that early end's, whether it fails or overspeeds.
 - A habit's account tells of each overspeed and each low air warning, at the mile where it begins. It tells only of the first drum to fade, and the first over the drum limit (the first listed, in a tie). It tells once for each sign where the truck is first over it.
 - Of the events at one moment, the drum limit and then the speed limit are told last. How the run ends always closes the account.
 - "Hottest F" is the hottest drum at any moment of a run, and "top mph" is its highest speed.

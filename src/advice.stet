@@ -8,10 +8,13 @@ import ./road { Miles }
 import ./stopping { try_stop }
 import ./truck { Gear, Mph }
 
+// Where a stop was tried. An early end's mile is rounded down, perhaps to that of the point before.
+pub type Place = at(Miles) | just_past(Miles)
+
 // Why a gear or a habit doesn't work.
 pub type Flaw =
-  | no_stop(Miles)
-  | stop_overspeeds(Miles)
+  | no_stop(Place)
+  | stop_overspeeds(Place)
   | overspeeds(Miles)
   | unfinished(Miles)
   | low_air(Miles)
@@ -148,11 +151,11 @@ fn try_gear(course: Course, gear: Gear) -> Trial {
 pub fn find_flaw(run: Run) -> Flaw? {
   claim (result is none) == (is_safe(run) and is_by_the_book(run))
 
-  for point in run.points {
+  for at, point in run.points {
     match point.stop {
       :clean(_) => {}
-      :overspeeding(_) => return :stop_overspeeds(point.mile)
-      :impossible => return :no_stop(point.mile)
+      :overspeeding(_) => return :stop_overspeeds(place_of(run, at))
+      :impossible => return :no_stop(place_of(run, at))
     }
   }
 
@@ -177,6 +180,11 @@ pub fn find_flaw(run: Run) -> Flaw? {
   }
 
   none
+}
+
+fn place_of(run: Run, index: Int) -> Place {
+  mile = run.points[index].mile
+  if index > 0 and run.points[index - 1].mile == mile { :just_past(mile) } else { :at(mile) }
 }
 
 // A sign may call for less than half of the gear's top speed, or its trial may fall below that.

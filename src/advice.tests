@@ -45,7 +45,7 @@ test "of two gears with one top speed, the first listed is recommended" {
 test "a gear that the engine holds isn't recommended if the brakes can't stop the truck" {
   advice = advise(hill(0.3, 6, stroke: 3))
   expect advice.recommended is none and advice.highest_without_fade is none
-  expect advice.trials.all(trial => trial.flaw == :no_stop(0))
+  expect advice.trials.all(trial => trial.flaw == :no_stop(:at(0)))
 }
 
 // The climb slows the truck, so the driver is still on the throttle at the crest.
@@ -56,7 +56,7 @@ test "a gear isn't recommended if the stop would overspeed the engine" {
   course.truck.engine_brake_hp = 0
   course.truck.gears = [crawler]
   expect descent.drive(course, trial_habit(course, crawler)).events.is_empty()
-  expect try_gear(course, crawler).flaw == :stop_overspeeds(0.01)
+  expect try_gear(course, crawler).flaw == :stop_overspeeds(:at(0.01))
   expect recommended(course) is none
 }
 

@@ -1,7 +1,7 @@
 // Works through a lesson, and writes it out for the student.
 import unicode
 import ./account
-import ./advice { Advice, Flaw, Trial }
+import ./advice { Advice, Flaw, Place, Trial }
 import ./descent { Run }
 import ./drums
 import ./lesson { Lesson }
@@ -116,8 +116,8 @@ fn describe_result(flaw: Flaw?, has_faded: Bool) -> Text {
 
 fn describe_flaw(flaw: Flaw) -> Text {
   match flaw {
-    :no_stop(at) => "can't stop at {mile(at)}"
-    :stop_overspeeds(at) => "a stop at {mile(at)} overspeeds the engine"
+    :no_stop(place) => "can't stop {describe_place(place)}"
+    :stop_overspeeds(place) => "a stop {describe_place(place)} overspeeds the engine"
     :overspeeds(at) => "overspeeds the engine at {mile(at)}"
     :unfinished(at) => "doesn't get past {mile(at)}"
     :low_air(at) => "low air at {mile(at)}"
@@ -125,6 +125,13 @@ fn describe_flaw(flaw: Flaw) -> Text {
     :over_speed_limit(at) => "over the speed limit at {mile(at)}"
     :too_high(limit) => "too high for the {limit} mph limit"
     :lugs(at) => "lugs the engine at {mile(at)}"
+  }
+}
+
+fn describe_place(place: Place) -> Text {
+  match place {
+    :at(miles) => "at {mile(miles)}"
+    :just_past(miles) => "just past {mile(miles)}"
   }
 }
 

@@ -93,8 +93,8 @@ test "each gear's row says why it does or doesn't work" {
   works = Trial { gear, flaw: none, has_faded: false, hottest_degrees: 400.0 }
   fades = Trial { ..works, has_faded: true, hottest_degrees: 612.4 }
   flaws: List<Flaw> = [
-    :no_stop(1),
-    :stop_overspeeds(2),
+    :no_stop(:at(1)),
+    :stop_overspeeds(:at(2)),
     :overspeeds(3.5),
     :unfinished(0.04),
     :low_air(1.04),
