@@ -1,7 +1,7 @@
 # Notes
 
 ## Open questions about the spec
-- **Is the earlier marker right when a later one is nearer?** The markers ticket asks for the marker nearest to the last point to stop. But a marker past that point is at or past the place where the stop is lost, so naming it would break rule 4. Take a last point at mile 5.2, no stop from mile 5.3, and markers every 2 miles: the nearest is mile 6, where the truck can't stop. Rule 4 is kept, and the account names mile 4. That can be up to a whole spacing early.
+None.
 
 ## Rules that must always hold
 1. I'm never told to use a gear unless the truck could make a full stop at every checked point, without overspeeding the engine.
@@ -12,7 +12,7 @@
 6. Nothing comes free: the drums take all the energy that the brakes remove, and the brakes never get more pressure than the tanks hold.
 7. No gear is recommended, and no habit is said to work, if its run broke a limit or sounded the low air warning at any moment.
 8. The printed habit, added to the same lesson, gets the same hottest F and result as the recommended gear.
-9. A lesson without markers prints exactly what it did before markers were added.
+9. (Withdrawn by the owner.)
 10. Markers change no run, table, result or recommendation.
 11. Splitting a stretch into lines of the same grade never changes the report.
 12. No gear is recommended if its trial fell below half of its top speed.
@@ -35,7 +35,7 @@
 - A climb rules a gear out if the truck stalls or lugs there, since a trial never shifts and every engine has 450 hp.
 - The "last point" to stop is the last one before a stop is first lost, even if it comes back on gentler road. Every part of the road with no stop is listed too.
 - With markers, a habit that loses its stop partway down has its last point given as the last marker at or before it, with the distance and any overspeeding of the stop tried there. The sentence has no marker if the truck can stop at every checked point, or can't at the top. The places with no stop keep their exact miles.
-- The message for an unknown line lists every kind of setup line but `markers`, because of rule 9. A miswritten line that begins with `markers` gets its own example.
+- The message for an unknown setup line lists every kind of setup line, or just those that begin with the same word.
 - A refused shift leaves the truck in its gear, and never in neutral.
 - The highest gear is the one with the highest top speed, whatever its name or its place in the list. Of two with the same top speed, the first listed is recommended.
 - A run ends early if the truck falls below 1 mph, or if its engine passes one and a half times its limit and is wrecked. A stop is tried there too.

@@ -25,10 +25,8 @@ const setup_examples: List<Text> = [
   "speed limit 45 mph",
   "speed limit 30 mph from mile 1.5",
   "drum limit 450 F",
+  "markers every 0.5 miles",
 ]
-
-// This isn't listed with the others, so that a lesson without markers is never told of them.
-const markers_example = "markers every 0.5 miles"
 
 // The markers are no part of the course, so no run or trial can depend on them.
 pub data Lesson { course: Course, habits: List<Habit>, marker_spacing: Spacing? = none }
@@ -107,7 +105,6 @@ fn Setup.add(edit self, line: Line) {
       if @marker_spacing is not none { fail line.mistake("the markers are given twice") }
       @marker_spacing = line.decimal<Gap>(miles, "the spacing", 0.1, 5)
     }
-    ["markers", ..] => fail line.unlike([markers_example])
     ["gear", name, "up", "to", mph, "mph"] => {
       if @gears.any(gear => gear.name == name) { fail line.mistake("gear {name} is listed twice") }
       @gears.push(Gear { name, top_mph: line.decimal<Speed>(mph, "the speed", 3, 120) })

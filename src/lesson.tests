@@ -41,7 +41,6 @@ test "says which line is missing" {
 
 test "the examples in the messages are right" {
   expect complaint(setup_examples.join("\n")) == "accepted"
-  expect after_setup(markers_example) == "accepted"
 }
 
 test after_setup {
@@ -127,10 +126,10 @@ test "a spacing that's out of range, or between two tenths, is a mistake at its 
     == "10: the spacing must be a number from 0.1 to 5, in steps of 0.1, not '{number}'"
 }
 
-test "only a miswritten markers line is shown the example of one" {
+test "a miswritten markers line is shown the example of one, and an unknown line lists it" {
   rest = each("", "every mile", "every 1", "every 1 km", "1 mile", "every 1 mile down")
   expect after_setup("markers {rest}") == "10: expected something like 'markers every 0.5 miles'"
-  expect not after_setup("cargo 9 tons").contains("markers")
+  expect after_setup("cargo 9 tons").ends_with(" or 'markers every 0.5 miles'")
 }
 
 test "the markers are given once at most, and not after a habit" {

@@ -110,7 +110,7 @@ test "a student isn't sent on to a nearer marker where the truck can't stop" wit
   })
 }
 
-test "a spacing between two tenths, or a second one, is a mistake at its line" with scenarios {
+test "a bad spacing, a second one or a misspelled line is a mistake at its line" with scenarios {
   setup = """
     road 2 miles 4% down
     weight 33000 lb
@@ -123,13 +123,14 @@ test "a spacing between two tenths, or a second one, is a mistake at its line" w
     brake 2L stroke 1.25 in
     brake 2R stroke 2.25 in
     """
-  (given, place) = each(
+  (given, complaint) = each(
     ("markers every 0.25 miles", "line 11:"),
     ("markers every 1 mile\nmarkers every 0.5 miles", "line 12:"),
+    ("marker every 1 mile", "'markers every 0.5 miles'"),
   )
   with_tool(() => {
     outcome = run_command("-", input: "{setup}\n{given}\n")
-    expect outcome.exit_code == 1 and outcome.stdout == "" and outcome.stderr.contains(place)
+    expect outcome.exit_code == 1 and outcome.stdout == "" and outcome.stderr.contains(complaint)
   })
 }
 
