@@ -183,3 +183,18 @@ test "a stop at an early end isn't blamed on the point a few feet before it" wit
     expect printed(case_file("{name}.lesson")).contains("150  {verdict}\n")
   })
 }
+
+test "the owner's cases about stops and gears get their exact reports" with scenarios {
+  name = each(
+    "steep-then-gentle",
+    "snubs",
+    "coasts-over-climb",
+    "crawler",
+    "level-then-steep",
+    "fans",
+    "wrecked-just-past",
+  )
+  with_tool(() => {
+    expect printed(case_file("{name}.lesson")) == case_file("{name}.report")
+  })
+}
