@@ -227,6 +227,21 @@ pub fn drive(course: Course, habit: Habit) -> Run {
 
     invariant if next > 0 { accounts_for(trip.events, trip.peaks, course.limits, top) }
 
+    invariant every Trip.step(after, _) returned _ {
+      if course.truck.overspeeds(after.rig.gear, after.rig.mph) { has_overspeed(trip.events) }
+    }
+
+    invariant every Trip.step(after, _) returned _ {
+      if after.rig.drums.any(drum => drum.degrees > 500.0) { has_fade(trip.events) }
+    }
+
+    invariant if habit.never_shifts() and trip.first_lug is none {
+      (next == 0 or not limits.is_lugging(habit.gear, top.mph))
+        and every Trip.step(after, _) returned _ {
+          not limits.is_lugging(habit.gear, after.rig.mph)
+        }
+    }
+
     prove if next == 0 { mile == 0 }
     prove if next == 0 { has_reached(trip.rig, mile) }
     spec setting_off = trip.rig.ticks
@@ -263,6 +278,21 @@ pub fn drive(course: Course, habit: Habit) -> Run {
       }
 
       invariant accounts_for(trip.events, trip.peaks, course.limits, top)
+
+      invariant every Trip.step(after, _) returned _ {
+        if course.truck.overspeeds(after.rig.gear, after.rig.mph) { has_overspeed(trip.events) }
+      }
+
+      invariant every Trip.step(after, _) returned _ {
+        if after.rig.drums.any(drum => drum.degrees > 500.0) { has_fade(trip.events) }
+      }
+
+      invariant if habit.never_shifts() and trip.first_lug is none {
+        not limits.is_lugging(habit.gear, top.mph)
+          and every Trip.step(after, _) returned _ {
+            not limits.is_lugging(habit.gear, after.rig.mph)
+          }
+      }
 
       trip.step(course)
       if early_ending(trip.rig) is some(ending) {
