@@ -269,30 +269,12 @@ pub fn drive(course: Course, habit: Habit) -> Run {
 
       invariant every Trip.step(after, _) returned _ { begins_with(trip.events, after.events) }
       invariant if trip.rig.air.is_low() { has_low_air(trip.events) }
-      invariant every Trip.step(after, _) returned _ {
-        if after.rig.air.is_low() { has_low_air(trip.events) }
-      }
 
       invariant every Trip.step(after, _) returned _ {
         accounts_for(trip.events, trip.peaks, course.limits, after.rig)
       }
 
       invariant accounts_for(trip.events, trip.peaks, course.limits, top)
-
-      invariant every Trip.step(after, _) returned _ {
-        if course.truck.overspeeds(after.rig.gear, after.rig.mph) { has_overspeed(trip.events) }
-      }
-
-      invariant every Trip.step(after, _) returned _ {
-        if after.rig.drums.any(drum => drum.degrees > 500.0) { has_fade(trip.events) }
-      }
-
-      invariant if habit.never_shifts() and trip.first_lug is none {
-        not limits.is_lugging(habit.gear, top.mph)
-          and every Trip.step(after, _) returned _ {
-            not limits.is_lugging(habit.gear, after.rig.mph)
-          }
-      }
 
       trip.step(course)
       if early_ending(trip.rig) is some(ending) {

@@ -68,11 +68,6 @@ pub fn is_lugging(gear: Gear, mph: F64) -> Bool {
   claim if 0.0 <= mph <= F64(gear.top_mph.units) / 20.0 - 0.051 { result }
   claim if F64(gear.top_mph.units) / 20.0 + 0.001 <= mph <= 1000.0 { not result }
 
-  spec tenths = (mph * 10.0).round().to_int_clamped(0, 20_000)
-  prove if F64(gear.top_mph.units) / 20.0 + 0.001 <= mph <= 1000.0 {
-    F64(tenths) == (mph * 10.0).round() and tenths * 2 >= gear.top_mph.units
-  }
-
   in_tenths(mph) < F64(gear.top_mph.units.ceil_div(2))
 }
 

@@ -68,7 +68,6 @@ proof fn no_marker_is_skipped(checked: [Miles], run: Run, spacing: Spacing) {
   spec gap = spacing.units * 10
   if run.points.find_where(point => point.stop is :impossible) is some(lost) and lost > 0 {
     spec exact = checked[lost - 1].units
-    prove 0 <= exact <= checked[checked.size - 1].units
 
     // The marker's place is a whole tenth that's on the road, so the run has a point there.
     spec place = Miles.units(exact / gap * gap)
