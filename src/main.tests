@@ -42,6 +42,110 @@ test "says so if no gear works, and recommends none" with scenarios {
   })
 }
 
+// Each NAME.lesson has its whole report in NAME.report.
+const cases = embed "../test/cases/"
+
+fn case_file(wanted: Str) -> Text {
+  (_, bytes) = cases.first_where(((name, _)) => name == wanted) else panic("there's such a case")
+  bytes.utf8_lossy()
+}
+
+fn check_report(lesson_text: Str, expected: Str) {
+  with_tool(() => { expect printed(lesson_text) == expected })
+}
+
+fn check_case(name: Str) {
+  check_report(case_file("{name}.lesson"), case_file("{name}.report"))
+}
+
+// Whole reports: limits.
+
+test "a lesson needs no limits for a habit to fail" with scenarios { check_case("no-limits") }
+
+test "a drum limit rules out the gears that run hotter" with scenarios { check_case("drum-limit") }
+
+test "a habit has to slow before a sign, and is told of each limit that it breaks" with scenarios {
+  check_case("three-habits")
+}
+
+test "a tenth of a mph or one degree over a limit breaks it" with scenarios {
+  check_case("just-over")
+}
+
+test "a gear is too high if its top speed is just over twice the lowest sign" with scenarios {
+  check_case("lugging")
+}
+
+test "a gear whose trial runs low on air isn't recommended" with scenarios { check_case("low-air") }
+
+// Whole reports: stops and gears.
+
+test "a gear that can't stop just before the road eases isn't recommended" with scenarios {
+  road = each("road 3 miles 8% down", "road 2.92 miles 8% down\nroad 0.08 miles 8% down")
+  check_report(
+    case_file("steep-then-gentle.lesson").replace("road 3 miles 8% down", road),
+    case_file("steep-then-gentle.report"),
+  )
+}
+
+test "a habit that can't stop at the top of a snub doesn't work" with scenarios {
+  check_case("snubs")
+}
+
+test "a gear isn't recommended for coasting over a climb, but a habit may" with scenarios {
+  check_case("coasts-over-climb")
+}
+
+test "a crawler gear works where the road starts steep" with scenarios { check_case("crawler") }
+
+// Its habit also has a stop that overspeeds the engine at an early end, just past mile 0.5.
+test "a crawler gear works where the road turns steep" with scenarios {
+  check_case("level-then-steep")
+}
+
+test "a stop is possible on low air, if the spring brakes would halt the truck" with scenarios {
+  check_case("fans")
+}
+
+test "a stop at an early end isn't blamed on the point a few feet before it" with scenarios {
+  check_case("wrecked-just-past")
+}
+
+// Whole reports: markers.
+
+test "the last point is given as a marker, with the stop that was tried there" with scenarios {
+  check_case("markers-half-mile")
+}
+
+test "markers are listed after the limits, and a habit that can always stop gets none"
+    with scenarios {
+  check_case("markers-with-limits")
+}
+
+test "a marker that comes just after the stop is lost isn't named" with scenarios {
+  check_case("markers-tie")
+}
+
+test "the marker at the top is named, but only if the truck could stop there" with scenarios {
+  check_case("markers-top")
+}
+
+test "a marker's stop is marked if it overspeeds the engine" with scenarios {
+  check_case("markers-overspeeding")
+}
+
+test "a student isn't sent on to a nearer marker where the truck can't stop" with scenarios {
+  // The last point is mile 5.27, and the row for mile 6 says CAN'T STOP.
+  check_report(
+    case_file("markers-half-mile.lesson").replace("every 0.5", "every 2"),
+    case_file("markers-half-mile.report")
+      .replace("every 0.5", "every 2")
+      .replace("the mile 5 marker, in 636 ft", "the mile 4 marker, in 301 ft"),
+  )
+}
+
+// Mistakes.
+
 test "a lesson that can't be used gets a message, an exit code and no output" with scenarios {
   with_tool(() => {
     expect run_command("-", input: "\nweight heavy") == CommandResult {
@@ -66,21 +170,6 @@ test "a lesson that can't be used gets a message, an exit code and no output" wi
   })
 }
 
-// Each NAME.lesson has its whole report in NAME.report.
-const cases = embed "../test/cases/"
-
-fn case_file(wanted: Str) -> Text {
-  (_, bytes) = cases.first_where(((name, _)) => name == wanted) else panic("there's such a case")
-  bytes.utf8_lossy()
-}
-
-test "the owner's cases get their exact reports" with scenarios {
-  name = each("drum-limit", "three-habits", "lugging", "just-over", "no-limits", "low-air")
-  with_tool(() => {
-    expect printed(case_file("{name}.lesson")) == case_file("{name}.report")
-  })
-}
-
 test "a sign at the bottom, or out of order, is a mistake at its line" with scenarios {
   (first, second) = each(("", " from mile 2"), (" from mile 1", " from mile 0.5"))
   setup = case_file("lugging.lesson").lines().filter(line => not line.starts_with("speed"))
@@ -89,24 +178,6 @@ test "a sign at the bottom, or out of order, is a mistake at its line" with scen
   with_tool(() => {
     outcome = run_command("-", input: "{one_gear.join("\n")}\n{signs}")
     expect outcome.exit_code == 1 and outcome.stdout == "" and outcome.stderr.contains("line 12:")
-  })
-}
-
-test "the owner's cases with markers get their exact reports" with scenarios {
-  name = "markers-" + each("half-mile", "with-limits", "tie", "top", "overspeeding")
-  with_tool(() => {
-    expect printed(case_file("{name}.lesson")) == case_file("{name}.report")
-  })
-}
-
-test "a student isn't sent on to a nearer marker where the truck can't stop" with scenarios {
-  // The last point is mile 5.27, and the row for mile 6 says CAN'T STOP.
-  lesson_text = case_file("markers-half-mile.lesson").replace("every 0.5", "every 2")
-  with_tool(() => {
-    expect printed(lesson_text)
-      == case_file("markers-half-mile.report")
-        .replace("every 0.5", "every 2")
-        .replace("the mile 5 marker, in 636 ft", "the mile 4 marker, in 301 ft")
   })
 }
 
@@ -131,70 +202,5 @@ test "a bad spacing, a second one or a misspelled line is a mistake at its line"
   with_tool(() => {
     outcome = run_command("-", input: "{setup}\n{given}\n")
     expect outcome.exit_code == 1 and outcome.stdout == "" and outcome.stderr.contains(complaint)
-  })
-}
-
-test "a gear that can't stop just before the road eases isn't recommended" with scenarios {
-  road = each("road 3 miles 8% down", "road 2.92 miles 8% down\nroad 0.08 miles 8% down")
-  lesson_text = case_file("steep-then-gentle.lesson").replace("road 3 miles 8% down", road)
-  with_tool(() => {
-    output = printed(lesson_text)
-    expect output.contains("Highest workable gear: 8, at 40.5 mph.")
-    expect output.contains("   9  54.9        609  can't stop at mile 2.91\n")
-  })
-}
-
-test "a habit that can't stop at the top of a snub doesn't work" with scenarios {
-  with_tool(() => {
-    expect printed(case_file("snubs.lesson")).contains("599  can't stop at mile 2.77\n")
-  })
-}
-
-test "a gear isn't recommended for coasting over a climb, but a habit may" with scenarios {
-  with_tool(() => {
-    output = printed(case_file("coasts-over-climb.lesson"))
-    expect output.contains("Highest workable gear: 7, at 29.7 mph.")
-    expect output.contains("  10  72.0        388  lugs the engine at mile 1.71\n")
-    expect output.contains("Takes a run at it      4.2     72.0        388  works\n")
-  })
-}
-
-test "a crawler gear works where the road starts steep, or turns steep" with scenarios {
-  (name, advised) = each(("crawler", "1, at 4.5 mph"), ("level-then-steep", "2, at 6.3 mph"))
-  with_tool(() => {
-    expect printed(case_file("{name}.lesson")).contains("Highest workable gear: {advised}.")
-  })
-}
-
-test "a stop is possible on low air, if the spring brakes would halt the truck" with scenarios {
-  with_tool(() => {
-    output = printed(case_file("fans.lesson"))
-    expect output.contains("A stop is possible at every checked point of this run.")
-    expect output.contains("605  doesn't get past mile 2.31\n")
-  })
-}
-
-test "a stop at an early end isn't blamed on the point a few feet before it" with scenarios {
-  (name, verdict) = each(
-    ("wrecked-just-past", "can't stop just past mile 1"),
-    ("level-then-steep", "a stop just past mile 0.5 overspeeds the engine"),
-  )
-  with_tool(() => {
-    expect printed(case_file("{name}.lesson")).contains("150  {verdict}\n")
-  })
-}
-
-test "the owner's cases about stops and gears get their exact reports" with scenarios {
-  name = each(
-    "steep-then-gentle",
-    "snubs",
-    "coasts-over-climb",
-    "crawler",
-    "level-then-steep",
-    "fans",
-    "wrecked-just-past",
-  )
-  with_tool(() => {
-    expect printed(case_file("{name}.lesson")) == case_file("{name}.report")
   })
 }
