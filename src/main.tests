@@ -111,6 +111,32 @@ test "a stop at an early end isn't blamed on the point a few feet before it" wit
   check_case("wrecked-just-past")
 }
 
+test "a stop can be lost just past the top" with scenarios { check_case("wrecked-at-the-top") }
+
+test "a stop begins with a snub or a jab that's due or under way" with scenarios {
+  check_case("about-to-brake")
+}
+
+test "the first of two equal gears is recommended, though every gear fades" with scenarios {
+  check_case("twin-gears")
+}
+
+test "no gear is recommended if each loses its stop partway down" with scenarios {
+  check_case("no-gear-works")
+}
+
+test "a habit that overspeeds only between checked points doesn't work" with scenarios {
+  check_case("snubs-too-late")
+}
+
+test "a file with CR LF is read, and its shift goes in once the truck has slowed" with scenarios {
+  with_tool(() => {
+    write_file("lesson.txt", case_file("shifts.lesson").replace("\n", "\r\n"))
+    expect run_command("lesson.txt")
+      == CommandResult { exit_code: 0, stdout: case_file("shifts.report") }
+  })
+}
+
 // Whole reports: markers.
 
 test "the last point is given as a marker, with the stop that was tried there" with scenarios {
@@ -146,6 +172,13 @@ test "a student isn't sent on to a nearer marker where the truck can't stop" wit
 
 // Mistakes.
 
+fn check_refused(lesson_text: Str, complaint: Str) {
+  with_tool(() => {
+    outcome = run_command("-", input: lesson_text)
+    expect outcome.exit_code == 1 and outcome.stdout == "" and outcome.stderr.contains(complaint)
+  })
+}
+
 test "a lesson that can't be used gets a message, an exit code and no output" with scenarios {
   with_tool(() => {
     expect run_command("-", input: "\nweight heavy") == CommandResult {
@@ -164,43 +197,44 @@ test "a lesson that can't be used gets a message, an exit code and no output" wi
       stderr: "downgrade: the lesson must be saved as UTF-8 text\n",
     }
 
-    expect run_command("x")
-      == CommandResult { exit_code: 2, stderr: "downgrade: \"x\": no such file or folder\n" }
+    for name in ["x", "missing.txt"] {
+      expect run_command(name)
+        == CommandResult { exit_code: 2, stderr: "downgrade: \"{name}\": no such file or folder\n" }
+    }
+
     expect run_command("").exit_code == 2
   })
 }
 
+const ten_good_lines = """
+  road 2 miles 4% down
+  weight 33000 lb
+  engine limit 2100 rpm
+  engine brake 100 hp
+  stop within 1000 ft
+  gear 5 up to 36 mph
+  brake 1L stroke 1.5 in
+  brake 1R stroke 1.6 in
+  brake 2L stroke 1.25 in
+  brake 2R stroke 2.25 in
+  """
+
 test "a sign at the bottom, or out of order, is a mistake at its line" with scenarios {
   (first, second) = each(("", " from mile 2"), (" from mile 1", " from mile 0.5"))
-  setup = case_file("lugging.lesson").lines().filter(line => not line.starts_with("speed"))
-  one_gear = setup.filter(line => not line.starts_with("gear 6") and not line.starts_with("gear 7"))
   signs = "speed limit 45 mph{first}\nspeed limit 30 mph{second}\n"
-  with_tool(() => {
-    outcome = run_command("-", input: "{one_gear.join("\n")}\n{signs}")
-    expect outcome.exit_code == 1 and outcome.stdout == "" and outcome.stderr.contains("line 12:")
-  })
+  check_refused("{ten_good_lines}\n{signs}", "line 12:")
 }
 
 test "a bad spacing, a second one or a misspelled line is a mistake at its line" with scenarios {
-  setup = """
-    road 2 miles 4% down
-    weight 33000 lb
-    engine limit 2100 rpm
-    engine brake 100 hp
-    stop within 1000 ft
-    gear 5 up to 36 mph
-    brake 1L stroke 1.5 in
-    brake 1R stroke 1.6 in
-    brake 2L stroke 1.25 in
-    brake 2R stroke 2.25 in
-    """
   (given, complaint) = each(
     ("markers every 0.25 miles", "line 11:"),
     ("markers every 1 mile\nmarkers every 0.5 miles", "line 12:"),
     ("marker every 1 mile", "'markers every 0.5 miles'"),
   )
-  with_tool(() => {
-    outcome = run_command("-", input: "{setup}\n{given}\n")
-    expect outcome.exit_code == 1 and outcome.stdout == "" and outcome.stderr.contains(complaint)
-  })
+  check_refused("{ten_good_lines}\n{given}\n", complaint)
+}
+
+test "a shift to a gear that isn't listed is a mistake at its line" with scenarios {
+  habit = "habit Neutral\nstart in gear 5 at 30 mph\nat mile 1 shift to gear N\n"
+  check_refused("{ten_good_lines}\n{habit}", "line 13:")
 }
