@@ -1,5 +1,5 @@
 // These tests take whole lessons from their text to their report.
-import ./drums { Stroke }
+import ./generated { AnyLesson, Hundredths, Odd, Runaway, School, Tenths }
 import ./habits { Driver, Habit, PedalPsi }
 import ./limits { Limits, PostedMph }
 import ./lines
@@ -9,47 +9,8 @@ import ./samples { hill, posted }
 import ./script
 import ./truck { Gear, Horsepower, Mph, Pounds, Speed, TopMph }
 
-type Hundredths = Int where 1 <= it <= 9
-type Move = hold(Mph) | snub(TopMph) | fan(Mph) | drag(PedalPsi) | coast | retard | shift
-
-fn Move.line(self) -> Text {
-  match self {
-    :hold(mph) => "hold {mph} mph"
-    :snub(mph) => "snub from {mph} to {mph - 1} mph"
-    :fan(mph) => "fan at {mph} mph"
-    :drag(psi) => "drag at {psi} psi"
-    :coast => "no brakes"
-    :retard => "engine brake on"
-    :shift => "shift to gear 1"
-  }
-}
-
-type Sample {
-  stretches: [(Hundredths, Grade); 3],
-  pounds: Pounds,
-  engine_brake_hp: Horsepower,
-  gears: [TopMph; 2],
-  strokes: [Stroke; 4],
-  moves: [Move; 3],
-}
-
-fn Sample.lesson_text(self) -> Text {
-  var text = "weight {@pounds} lb\nengine limit 2000 rpm\nengine brake {@engine_brake_hp} hp\n"
-  for (length, grade) in @stretches {
-    text.add("road 0.0{length} miles {grade.abs()}% {if grade < 0 { "up" } else { "down" }}\n")
-  }
-
-  for at, mph in @gears { text.add("gear {at} up to {mph} mph\n") }
-  for at, stroke in @strokes { text.add("brake {at} stroke {stroke} in\n") }
-  text.add("habit Any\nstart in gear 0 at {@gears[0]} mph\n")
-  for at, move in @moves { text.add("at mile 0.0{at} {move.line()}\n") }
-  text
-}
-
-fn Sample.lesson(self) -> Lesson { lesson.parse(@lesson_text()) }
-
-test "any lesson gets a report, with one verdict and no broken number" (sample: Sample) {
-  text = render(sample.lesson())
+test "any lesson gets a report, with one verdict and no broken number" (odd: Odd) {
+  text = render(odd.lesson())
   expect text.contains("Highest workable gear") != text.contains("No gear is recommended")
   expect not text.contains("NaN") and not text.contains("inf")
   expect text.words().all(word => word == "-" or not word.starts_with("-"))
@@ -70,18 +31,16 @@ fn reads_as_safe(course: Course, gear_name: Str, mph: Str) -> Bool {
     and samples.first_below_half(course, student.gear) is none
 }
 
-test "a student who copies the printed advice is safe, and isn't in any higher gear" (
-  sample: Sample,
-) {
-  course = sample.lesson().course
+test "a student who copies the printed advice is safe, and isn't in any higher gear" (odd: Odd) {
+  course = odd.lesson().course
   var advised_top: Speed = 0
   if render(Lesson { course, habits: [] }).cut_text("Highest workable gear: ").1 is some(rest) {
     [name, "at", mph, "mph.", ..] = rest.words().list() else panic("it gives a gear and a speed")
     expect reads_as_safe(course, name.trim_suffix(","), mph)
-    advised_top = sample.gears[name.trim_suffix(",").to_int() else panic("gears are numbered")]
+    advised_top = odd.gears[name.trim_suffix(",").to_int() else panic("gears are numbered")]
   }
 
-  for at, top in sample.gears {
+  for at, top in odd.gears {
     if top > advised_top {
       expect not reads_as_safe(course, "{at}", Speed.units(top.units * 9 / 10).text())
     }
@@ -169,13 +128,13 @@ test "the habits are compared in order, and a wrecked engine doesn't read as a p
   expect not render(Lesson { course: hill(0.1, 3), habits: [] }).contains("Comparing")
 }
 
-test "any run is checked wherever it went, and no more than a tick late" (sample: Sample) {
-  parsed = sample.lesson()
+test "any run is checked wherever it went, and no more than a tick late" (odd: Odd) {
+  parsed = odd.lesson()
   run = descent.drive(parsed.course, parsed.habits[0])
   miles = run.points.map(point => point.mile.units)
   expect miles.is_sorted()
 
-  for hundredth in 0..=sample.stretches.sum(((length, _)) => length) {
+  for hundredth in 0..=odd.stretches.sum(((length, _)) => length) {
     if F64(hundredth) * 52.8 < run.last_point().rig.feet { expect miles.has(hundredth) }
   }
 
@@ -219,39 +178,6 @@ test "both tables name the first stop at fault, and never a mile where the stop 
   var gears = advice.advise(course)
   gears.trials[0].flaw = advice.find_flaw(run)
   expect gear_choice(course, gears).contains("  {verdict}\n")
-}
-
-type Tenths = Int where 1 <= it <= 6
-type Gap = Int where 1 <= it <= 50
-type Slope = Int where 0 <= it <= 9
-type Cruise = Int where 15 <= it <= 60
-type LowDrumLimit = Int where 200 <= it <= 350
-
-// A likely truck on a short road with limits, so that some gears and habits work and some don't.
-type School {
-  stretches: [(Tenths, Slope); 3],
-  signs: [(Gap, PostedMph); 3],
-  drum_limit: LowDrumLimit?,
-  mph: Cruise,
-  move: Move,
-}
-
-fn School.lesson_text(self) -> Text {
-  var text = "weight 33,000 lb\nengine limit 2100 rpm\nengine brake 50 hp\n"
-  for (length, slope) in @stretches { text.add("road 0.{length} miles {slope}% down\n") }
-  for at, top in [10, 24, 40, 65] { text.add("gear {at} up to {top} mph\n") }
-  for at, stroke in ["1.6", "1.25", "2.25"] { text.add("brake {at} stroke {stroke} in\n") }
-  if @drum_limit is some(degrees) { text.add("drum limit {degrees} F\n") }
-
-  var place = -1
-  for (gap, mph) in @signs {
-    place += gap
-    if place < 10 * @stretches.sum(((length, _)) => length) {
-      text.add("speed limit {mph} mph from mile {Miles.units(place)}\n")
-    }
-  }
-
-  text + "habit Any\nstart in gear 3 at {@mph} mph\nat mile 0.1 {@move.line()}\n"
 }
 
 // The words of the row that begins with `name`, in the table under `title`.
@@ -327,23 +253,6 @@ test "a habit, the recommended one included, works only if no moment of it is at
   }
 }
 
-type Room = Int where 200 <= it <= 350
-
-// A truck that coasts down a grade and out onto the level, so that its stop is often lost partway,
-// and may come back. Its engine may be wrecked first.
-type Runaway { stretches: [(Gap, Slope); 3], room: Room, top_mph: Cruise }
-
-fn Runaway.lesson_text(self) -> Text {
-  var text = "weight 33,000 lb\nengine limit 2100 rpm\nengine brake 50 hp\n"
-  for (length, slope) in @stretches {
-    text.add("road {Miles.units(length + 30)} miles {slope / 2 + 4}% down\n")
-  }
-
-  text.add("road 1 mile level\nstop within {@room} ft\ngear 1 up to {@top_mph + 30} mph\n")
-  for at in 0..4 { text.add("brake {at} stroke 1.5 in\n") }
-  text + "habit Coasts\nstart in gear 1 at 25 mph\nno brakes\n"
-}
-
 // The last sentence of an account, from the ticket's words and with none of markers' code. It's
 // none where the sentence is as it would be without markers.
 fn marker_sentence(run: Run, spacing: Spacing, bottom: Miles) -> Text? {
@@ -409,28 +318,21 @@ fn with_split_roads(lesson_text: Str, piece: Int) -> Text {
   text
 }
 
-type AnyLesson = odd(Sample) | school(School) | runaway(Runaway)
-
 test "splitting a stretch into lines of the same grade never changes the report" (
   drawn: AnyLesson,
-  piece: Gap,
+  piece: Hundredths,
 ) {
-  text = match drawn {
-    :odd(sample) => sample.lesson_text()
-    :school(school) => school.lesson_text()
-    :runaway(runaway) => runaway.lesson_text()
-  }
-
+  text = drawn.lesson_text()
   expect render(lesson.parse(with_split_roads(text, piece))) == render(lesson.parse(text))
 }
 
 // The bound is worked out here from the brakes' best case, with none of the simulation's code.
-test "no gear is recommended if even cold brakes couldn't hold the truck" (sample: Sample) {
-  gentlest = sample.stretches.map(((_, grade)) => F64(grade.abs())).min() else panic("has three")
+test "no gear is recommended if even cold brakes couldn't hold the truck" (odd: Odd) {
+  gentlest = odd.stretches.map(((_, grade)) => F64(grade.abs())).min() else panic("has three")
   angle = (gentlest / 100.0).atan()
-  pull = F64(sample.pounds) * (angle.sin() - 0.007 * angle.cos())
-  best_force = 42.0 * 125.0 * F64(sample.strokes.count(stroke => stroke < 2.75))
-  expect pull <= best_force or advice.advise(sample.lesson().course).recommended is none
+  pull = F64(odd.pounds) * (angle.sin() - 0.007 * angle.cos())
+  best_force = 42.0 * 125.0 * F64(odd.strokes.count(stroke => stroke < 2.75))
+  expect pull <= best_force or advice.advise(odd.lesson().course).recommended is none
 }
 
 test "a brake is out of adjustment only past 2 in" {
