@@ -1,4 +1,5 @@
 import ./descent { Event, Incident }
+import ./generated { Odd }
 import ./limits { Sign }
 import ./road { Grade, Percent }
 import ./samples { first_below_half, high, hill, low, middle, posted }
@@ -211,4 +212,13 @@ test "a gear that the driver holds at a steady speed isn't refused, however the 
   gear = Gear { name: "slow", top_mph }
   expect descent.drive(course, trial_habit(course, gear)).peaks.mph < F64(trial_mph(gear)) + 0.001
   expect try_gear(course, gear).flaw is none
+}
+
+// The bound is worked out here from the brakes' best case, with none of the simulation's code.
+test "no gear is recommended if even cold brakes couldn't hold the truck" (odd: Odd) {
+  gentlest = odd.stretches.map(((_, grade)) => F64(grade.abs())).min() else panic("has three")
+  angle = (gentlest / 100.0).atan()
+  pull = F64(odd.pounds) * (angle.sin() - 0.007 * angle.cos())
+  best_force = 42.0 * 125.0 * F64(odd.strokes.count(stroke => stroke < 2.75))
+  expect pull <= best_force or advise(odd.lesson().course).recommended is none
 }

@@ -1,3 +1,4 @@
+import ./generated { Odd }
 import ./habits { Style }
 import ./road { Grade }
 import ./truck { Mph, TopMph }
@@ -236,4 +237,20 @@ test "the last chance comes before a stop is first lost, even if it comes back" 
 test "the last chance may be the end of the run, or there may be none" {
   expect run_of([:clean(90), :clean(90)]).last_chance() == 1
   expect run_of([:impossible, :clean(90)]).last_chance() is none
+}
+
+test "any run is checked wherever it went, and no more than a tick late" (odd: Odd) {
+  parsed = odd.lesson()
+  run = drive(parsed.course, parsed.habits[0])
+  miles = run.points.map(point => point.mile.units)
+  expect miles.is_sorted()
+
+  for hundredth in 0..=odd.stretches.sum(((length, _)) => length) {
+    if F64(hundredth) * 52.8 < run.last_point().rig.feet { expect miles.has(hundredth) }
+  }
+
+  // Even a runaway goes under 27 ft in a tick.
+  for point in run.points[..run.points.size - 1] {
+    expect -0.001 < point.rig.feet - F64(point.mile.units) * 52.8 < 27.0
+  }
 }

@@ -1,3 +1,5 @@
+import ./samples { long_grade }
+
 const setup = """
   road 1 mile 6.5% down  # The steep part.
   road 0.5 miles level
@@ -161,5 +163,15 @@ test "however a line ends, the lesson is read in full or refused at that line" {
     }
 
     expect parsed == parse(whole)
+  }
+}
+
+test "a damaged lesson is read or refused, with a line that exists" (position: u16, byte: u8?) {
+  var damaged = copy long_grade
+  at = Int(position) % damaged.size
+  if byte is some(wrong) { damaged[at] = wrong } else { damaged.truncate(at) }
+  text = damaged.utf8_lossy()
+  _ = parse(text) catch mistake {
+    if mistake.line is some(number) { expect 1 <= number <= text.lines().size }
   }
 }

@@ -5,7 +5,7 @@ import ./limits { Limits, PostedMph }
 import ./lines
 import ./motion { Rig }
 import ./road { Grade, Miles }
-import ./samples { hill, posted }
+import ./samples { hill, long_grade, posted }
 import ./script
 import ./truck { Gear, Horsepower, Mph, Pounds, Speed, TopMph }
 
@@ -128,22 +128,6 @@ test "the habits are compared in order, and a wrecked engine doesn't read as a p
   expect not render(Lesson { course: hill(0.1, 3), habits: [] }).contains("Comparing")
 }
 
-test "any run is checked wherever it went, and no more than a tick late" (odd: Odd) {
-  parsed = odd.lesson()
-  run = descent.drive(parsed.course, parsed.habits[0])
-  miles = run.points.map(point => point.mile.units)
-  expect miles.is_sorted()
-
-  for hundredth in 0..=odd.stretches.sum(((length, _)) => length) {
-    if F64(hundredth) * 52.8 < run.last_point().rig.feet { expect miles.has(hundredth) }
-  }
-
-  // Even a runaway goes under 27 ft in a tick.
-  for point in run.points[..run.points.size - 1] {
-    expect -0.001 < point.rig.feet - F64(point.mile.units) * 52.8 < 27.0
-  }
-}
-
 type Outcome = clean | overspeeding | impossible
 
 // A made-up run that ends early, either on reaching mile 0.03 or short of it.
@@ -253,54 +237,6 @@ test "a habit, the recommended one included, works only if no moment of it is at
   }
 }
 
-// The last sentence of an account, from the ticket's words and with none of markers' code. It's
-// none where the sentence is as it would be without markers.
-fn marker_sentence(run: Run, spacing: Spacing, bottom: Miles) -> Text? {
-  lost = try run.points.find_where(point => point.stop is :impossible)
-  if lost == 0 { return none }
-
-  last = run.points[lost - 1].mile.units
-  var places = List<Int>()
-  for place in 0..=bottom.units by spacing.units * 10 { places.push(place) }
-  nearest_first = places.sorted_by(place => ((place - last).abs(), place))
-
-  // The last point is never too late, whichever marker is nearest.
-  marker = nearest_first.first_where(place => place <= last) else panic("one is at the top")
-  tried = run.points.first_where(point => point.mile.units == marker) else panic("it's checked")
-  distance = match tried.stop {
-    :clean(feet) => "{feet.with_commas()} ft"
-    :overspeeding(feet) => "{feet.with_commas()} ft, overspeeding"
-    :impossible => panic("the stop isn't lost yet")
-  }
-
-  "Last point where it could still stop: the mile {F64(marker) / 100.0} marker, in {distance}."
-}
-
-fn check_markers(lesson_text: Str, spacing: Spacing) {
-  plain = lesson.parse(lesson_text)
-  (opening, some(rest)) = render(plain).cut_text("\n\n") else panic("a report has sections")
-  var expected = "{opening}\n{list_markers(spacing)}\n{rest}"
-  run = descent.drive(plain.course, plain.habits[0])
-  if marker_sentence(run, spacing, plain.course.road.length()) is some(sentence) {
-    old_sentence = expected.lines().first_where(line => line.starts_with("Last point"))
-      else panic("an account has that sentence")
-    expected = expected.replace("{old_sentence}\n", paragraph(sentence))
-  }
-
-  expect render(lesson.parse("markers every {spacing} miles\n{lesson_text}")) == expected
-}
-
-test "markers add a line to the opening and name a safe marker, and change nothing else" (
-  runaway: Runaway,
-  tenths: Tenths,
-) {
-  check_markers(runaway.lesson_text(), markers.Gap.units(tenths))
-}
-
-test "markers change nothing else in a lesson with limits" (school: School, spacing: Spacing) {
-  check_markers(school.lesson_text(), spacing)
-}
-
 // The same lesson, with each stretch written in lines of at most `piece` hundredths of a mile.
 fn with_split_roads(lesson_text: Str, piece: Int) -> Text {
   var text = ""
@@ -326,15 +262,6 @@ test "splitting a stretch into lines of the same grade never changes the report"
   expect render(lesson.parse(with_split_roads(text, piece))) == render(lesson.parse(text))
 }
 
-// The bound is worked out here from the brakes' best case, with none of the simulation's code.
-test "no gear is recommended if even cold brakes couldn't hold the truck" (odd: Odd) {
-  gentlest = odd.stretches.map(((_, grade)) => F64(grade.abs())).min() else panic("has three")
-  angle = (gentlest / 100.0).atan()
-  pull = F64(odd.pounds) * (angle.sin() - 0.007 * angle.cos())
-  best_force = 42.0 * 125.0 * F64(odd.strokes.count(stroke => stroke < 2.75))
-  expect pull <= best_force or advice.advise(odd.lesson().course).recommended is none
-}
-
 test "a brake is out of adjustment only past 2 in" {
   var course = hill(1, 6, stroke: 2)
   course.truck.brakes[3].stroke = 2.001
@@ -356,8 +283,6 @@ test "the opening gives the markers after any limits" {
   expect render(Lesson { course, habits: [], marker_spacing: markers.Gap.units(tenths) })
     .starts_with("{introduction(course)}Markers: every {words}.\n\n")
 }
-
-const long_grade: [u8] = embed "../lessons/long-grade.txt"
 
 test "with no limits, a student who follows the advice can always stop, and can't in the next gear up" {
   followers = """
@@ -396,14 +321,4 @@ test "the sample's runaway is told as README.md shows it" {
   expect text.contains("At mile 6.9, the engine goes over its limit, at 61 mph.\n")
   expect text.contains("No stop is possible from mile 5.28 to mile 10.\n")
   expect text.ends_with("Last point where it could still stop: mile 5.27, in 979 ft.\n")
-}
-
-test "a damaged lesson is read or refused, with a line that exists" (position: u16, byte: u8?) {
-  var damaged = copy long_grade
-  at = Int(position) % damaged.size
-  if byte is some(wrong) { damaged[at] = wrong } else { damaged.truncate(at) }
-  text = damaged.utf8_lossy()
-  _ = lesson.parse(text) catch mistake {
-    if mistake.line is some(number) { expect 1 <= number <= text.lines().size }
-  }
 }

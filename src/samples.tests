@@ -10,6 +10,8 @@ pub const low = Gear { name: "low", top_mph: 20 }
 pub const middle = Gear { name: "middle", top_mph: 40 }
 pub const high = Gear { name: "high", top_mph: 70 }
 
+pub const long_grade: [u8] = embed "../lessons/long-grade.txt"
+
 // A loaded truck with ten brakes, on one steady grade.
 pub fn hill(miles: Length, grade: Grade, stroke: Stroke = 1.5) -> Course {
   Course {
