@@ -2,7 +2,8 @@ import ./descent { Event, Incident }
 import ./generated { Odd }
 import ./limits { Sign }
 import ./road { Grade, Percent }
-import ./samples { first_below_half, high, hill, low, middle, posted }
+import ./models { first_below_half }
+import ./samples { high, hill, low, middle, posted }
 import ./truck { Horsepower, Speed, Truck }
 
 fn recommended(course: Course) -> Gear? { advise(course).recommended?.gear }

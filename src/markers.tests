@@ -1,30 +1,8 @@
 import ./generated { Runaway, School, Tenths }
 import ./lesson
+import ./models { marker_sentence }
 import ./report { render }
 import ./wording { paragraph }
-
-// The last sentence of an account, from the ticket's words and with none of markers' code. It's
-// none where the sentence is as it would be without markers.
-fn marker_sentence(run: Run, spacing: Spacing, bottom: Miles) -> Text? {
-  lost = try run.points.find_where(point => point.stop is :impossible)
-  if lost == 0 { return none }
-
-  last = run.points[lost - 1].mile.units
-  var places = List<Int>()
-  for place in 0..=bottom.units by spacing.units * 10 { places.push(place) }
-  nearest_first = places.sorted_by(place => ((place - last).abs(), place))
-
-  // The last point is never too late, whichever marker is nearest.
-  marker = nearest_first.first_where(place => place <= last) else panic("one is at the top")
-  tried = run.points.first_where(point => point.mile.units == marker) else panic("it's checked")
-  distance = match tried.stop {
-    :clean(feet) => "{feet.with_commas()} ft"
-    :overspeeding(feet) => "{feet.with_commas()} ft, overspeeding"
-    :impossible => panic("the stop isn't lost yet")
-  }
-
-  "Last point where it could still stop: the mile {F64(marker) / 100.0} marker, in {distance}."
-}
 
 fn check_markers(lesson_text: Str, spacing: Spacing) {
   plain = lesson.parse(lesson_text)

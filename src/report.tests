@@ -1,51 +1,7 @@
-// These tests take whole lessons from their text to their report.
-import ./generated { AnyLesson, Hundredths, Odd, Runaway, School, Tenths }
-import ./habits { Driver, Habit, PedalPsi }
-import ./limits { Limits, PostedMph }
-import ./lines
-import ./motion { Rig }
-import ./road { Grade, Miles }
-import ./samples { hill, long_grade, posted }
-import ./script
-import ./truck { Gear, Horsepower, Mph, Pounds, Speed, TopMph }
-
-test "any lesson gets a report, with one verdict and no broken number" (odd: Odd) {
-  text = render(odd.lesson())
-  expect text.contains("Highest workable gear") != text.contains("No gear is recommended")
-  expect not text.contains("NaN") and not text.contains("inf")
-  expect text.words().all(word => word == "-" or not word.starts_with("-"))
-}
-
-// Whether the printed account is of a truck that got down, always able to stop, with no overspeed,
-// no low air and no lugging.
-fn reads_as_safe(course: Course, gear_name: Str, mph: Str) -> Bool {
-  text = "habit Student\nstart in gear {gear_name} at {mph} mph\nengine brake on"
-  student = script.parse_habits(course, lines.split(text))[0]
-  run = descent.drive(course, student)
-  story = account.render(course, student.name, run)
-  story.contains("reaches the bottom")
-    and story.contains("A stop is possible at every checked point")
-    and not story.contains("over its limit")
-    and not story.contains("low air warning")
-    and not run.points.any(point => point.stop is :overspeeding(_))
-    and samples.first_below_half(course, student.gear) is none
-}
-
-test "a student who copies the printed advice is safe, and isn't in any higher gear" (odd: Odd) {
-  course = odd.lesson().course
-  var advised_top: Speed = 0
-  if render(Lesson { course, habits: [] }).cut_text("Highest workable gear: ").1 is some(rest) {
-    [name, "at", mph, "mph.", ..] = rest.words().list() else panic("it gives a gear and a speed")
-    expect reads_as_safe(course, name.trim_suffix(","), mph)
-    advised_top = odd.gears[name.trim_suffix(",").to_int() else panic("gears are numbered")]
-  }
-
-  for at, top in odd.gears {
-    if top > advised_top {
-      expect not reads_as_safe(course, "{at}", Speed.units(top.units * 9 / 10).text())
-    }
-  }
-}
+// The report's wording. any_lesson.tests and main.tests check whole reports.
+import ./habits { Habit }
+import ./samples { hill, posted }
+import ./truck { Gear, Speed }
 
 test "each gear's row says why it does or doesn't work" {
   gear = Gear { name: "3", top_mph: 20 }
@@ -164,104 +120,6 @@ test "both tables name the first stop at fault, and never a mile where the stop 
   expect gear_choice(course, gears).contains("  {verdict}\n")
 }
 
-// The words of the row that begins with `name`, in the table under `title`.
-fn row_in(text: Str, title: Str, name: Str) -> List<Text> {
-  below = text.cut_text(title).1 else panic("the report has that table")
-  row = below.lines().first_where(line => line.words().first() == name) else panic("it has a row")
-  row.words().map(word => "{word}")
-}
-
-fn with_printed_habit(lesson_text: Str) -> Text? {
-  printed = try render(lesson.parse(lesson_text)).cut_text("add these lines to the lesson:\n").1
-  lesson_text + printed.cut_text("\n\n").0
-}
-
-test "the printed habit gets the recommended gear's hottest F and result" (school: School) {
-  extended = with_printed_habit(school.lesson_text()) else return
-  parsed = lesson.parse(extended)
-  text = render(parsed)
-  gear_name = parsed.habits[1].gear.name
-  expect text.contains("Highest workable gear: {gear_name}, ")
-
-  verdict = row_in(text, "Comparing the habits", "Recommended")[3..].join(" ")
-  expect row_in(text, "Choosing a gear", gear_name).join(" ").ends_with(" {verdict}")
-  expect verdict.contains("works")
-}
-
-// Drives a habit to the bottom with none of descent's or limits' code. It gives the top speed and
-// the hottest drum, as they'd be printed, and whether a limit was broken or the air ran low.
-fn replay(course: Course, habit: Habit) -> (Text, Text, Bool) {
-  var rig = Rig(course.truck, habit.gear, F64(habit.mph)), driver = Driver(:hold(habit.mph))
-  var cues = habit.cues[..], top = 0.0, hottest = 0.0, is_at_fault = false
-  loop {
-    top = max(top, rig.mph)
-    for drum in rig.drums { hottest = max(hottest, drum.degrees) }
-    sign = course.limits.signs.last_where(posting => F64(posting.mile) * 5280.0 <= rig.feet)
-    if sign is some(last) and rig.mph > F64(last.mph) + 0.05 { is_at_fault = true }
-    if course.limits.drum_degrees is some(limit) and hottest.round() > F64(limit) {
-      is_at_fault = true
-    }
-
-    if rig.air.tank_psi < 60.0 { is_at_fault = true }
-    if rig.feet >= F64(course.road.length()) * 5280.0 { break }
-
-    while cues.first() is some(cue) and F64(cue.mile) * 5280.0 <= rig.feet {
-      match cue.action {
-        :style(style) => driver = Driver(style)
-        :engine_brake(is_on) => rig.is_engine_brake_on = is_on
-        :shift(gear) => if not course.truck.overspeeds(gear, rig.mph) { rig.gear = gear }
-      }
-
-      cues = cues[1..]
-    }
-
-    rig.step(course, driver.pedals(course, rig))
-  }
-
-  (top.to_fixed(1), hottest.to_fixed(0), is_at_fault)
-}
-
-test "a habit, the recommended one included, works only if no moment of it is at fault" (
-  school: School,
-) {
-  text = school.lesson_text()
-  parsed = lesson.parse(with_printed_habit(text) else text)
-  for habit in parsed.habits {
-    run = descent.drive(parsed.course, habit)
-    [_, _, top, hottest, result] = habit_row(habit.name, run) else panic("a row has five cells")
-    if result.starts_with("works")
-        or result.starts_with("over the")
-        or result.starts_with("low air") {
-      expect (top, hottest, not result.starts_with("works")) == replay(parsed.course, habit)
-    }
-  }
-}
-
-// The same lesson, with each stretch written in lines of at most `piece` hundredths of a mile.
-fn with_split_roads(lesson_text: Str, piece: Int) -> Text {
-  var text = ""
-  for line in lesson_text.lines() {
-    words = line.words().list()
-    if words is ["road", miles, ..] and Miles.read(miles) is some(length) {
-      for start in 0..length.units by piece {
-        text.add("road {Miles.units(min(piece, length.units - start))} {words[2..].join(" ")}\n")
-      }
-    } else {
-      text.add("{line}\n")
-    }
-  }
-
-  text
-}
-
-test "splitting a stretch into lines of the same grade never changes the report" (
-  drawn: AnyLesson,
-  piece: Hundredths,
-) {
-  text = drawn.lesson_text()
-  expect render(lesson.parse(with_split_roads(text, piece))) == render(lesson.parse(text))
-}
-
 test "a brake is out of adjustment only past 2 in" {
   var course = hill(1, 6, stroke: 2)
   course.truck.brakes[3].stroke = 2.001
@@ -282,43 +140,4 @@ test "the opening gives the markers after any limits" {
   course = posted(hill(0.1, 3), [(0, 45)], 450)
   expect render(Lesson { course, habits: [], marker_spacing: markers.Gap.units(tenths) })
     .starts_with("{introduction(course)}Markers: every {words}.\n\n")
-}
-
-test "with no limits, a student who follows the advice can always stop, and can't in the next gear up" {
-  followers = """
-    habit Follows the advice
-    start in gear 8 at 40.5 mph
-    engine brake on
-    habit Goes one higher
-    start in gear 9 at 54.9 mph
-    engine brake on
-    """
-  var parsed = lesson.parse(long_grade.utf8_lossy() + followers)
-  parsed.course.limits = Limits()
-  expect gear_choice(parsed.course, advice.advise(parsed.course))
-    .contains("workable gear: 8, at 40.5 mph.")
-
-  [follower, higher] = parsed.habits.last_items(2) else panic("two habits were added")
-  points = descent.drive(parsed.course, follower).points
-  expect points.size == 1001
-  expect points.all(point => point.stop is :clean(_) and point.rig.mph <= 45.0)
-  expect not descent.drive(parsed.course, higher).spans_without_stop().is_empty()
-}
-
-test "the sample's limits bring its advice down to a gear with cool drums" {
-  text = render(lesson.parse(long_grade.utf8_lossy()))
-  expect text.contains("Highest workable gear: 6, at 21.6 mph.\n\nTo see it driven")
-  expect row_in(text, "Choosing a gear", "7").join(" ").contains(" 598 over the drum limit at ")
-  expect row_in(text, "Comparing the habits", "Gears").last() == "works"
-}
-
-test "the sample's runaway is told as README.md shows it" {
-  parsed = lesson.parse(long_grade.utf8_lossy())
-  text = account.render(parsed.course, "Rides", descent.drive(parsed.course, parsed.habits[1]))
-  expect text.contains(" 5.00  7% down     9   45  1549         32      122      630 ft\n")
-  expect text.contains(" 3.00    482    482   *511   *511    482   467   441   441   264  186\n")
-  expect text.contains("At mile 2.92, drum 2L is the first to fade.\n")
-  expect text.contains("At mile 6.9, the engine goes over its limit, at 61 mph.\n")
-  expect text.contains("No stop is possible from mile 5.28 to mile 10.\n")
-  expect text.ends_with("Last point where it could still stop: mile 5.27, in 979 ft.\n")
 }

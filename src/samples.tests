@@ -1,10 +1,10 @@
-// Trucks and roads that the tests share.
+// Trucks, roads and helpers that the tests share.
 import ./drums { Stroke }
-import ./habits { Action, Cue, Driver, Habit }
+import ./habits { Action, Cue, Habit }
 import ./limits { DrumLimit, PostedMph, Sign }
 import ./motion { Course, Rig }
 import ./road { Grade, Length, Miles, Road }
-import ./truck { Brake, Gear, Mph, Speed, Truck }
+import ./truck { Brake, Gear, Mph, Truck }
 
 pub const low = Gear { name: "low", top_mph: 20 }
 pub const middle = Gear { name: "middle", top_mph: 40 }
@@ -52,17 +52,9 @@ pub fn out_of_air(take rig: Rig) -> Rig {
   rig
 }
 
-// Drives a gear with no signs by a plain loop, and gives the place where its speed first prints as
-// less than half of its top speed.
-pub fn first_below_half(course: Course, gear: Gear) -> Miles? {
-  mph = Speed.units(gear.top_mph.units * 9 / 10)
-  var rig = Rig { ..Rig(course.truck, gear, F64(mph)), is_engine_brake_on: true }
-  var driver = Driver(:hold(mph))
-  while rig.feet < F64(course.road.length()) * 5280.0 {
-    rig.step(course, driver.pedals(course, rig))
-    shown = Speed.read(rig.mph.to_fixed(1)) else panic("it's a speed")
-    if shown * 2 < gear.top_mph { return road.to_miles(rig.feet) }
-  }
-
-  none
+// The words of the row that begins with `name`, in the table under `title`.
+pub fn row_in(text: Str, title: Str, name: Str) -> List<Text> {
+  below = text.cut_text(title).1 else panic("the report has that table")
+  row = below.lines().first_where(line => line.words().first() == name) else panic("it has a row")
+  row.words().map(word => "{word}")
 }
