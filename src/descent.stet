@@ -110,6 +110,17 @@ spec fn are_true_to(points: [Point], checked: [Miles], rig: Rig) -> Bool {
   }
 }
 
+// Whether each point is at the next of the `checked` miles, apart from an early end's.
+spec fn are_checked_in_turn(points: [Point], checked: [Miles], early: Ending?) -> Bool {
+  0 < points.size <= checked.size and every at, point in points {
+    if at < points.size - 1 or early is none {
+      point.mile == checked[at] and has_reached(point.rig, point.mile)
+    } else {
+      point.mile == road.to_miles(point.rig.feet) and early_ending(point.rig) == early
+    }
+  }
+}
+
 pub fn drive(course: Course, habit: Habit) -> Run {
   // A run that reaches the bottom has skipped no checked point.
   spec checked = course.road.checked_miles()
@@ -187,22 +198,26 @@ pub fn drive(course: Course, habit: Habit) -> Run {
   }
 
   prove identical(trip.rig, top)
-  var points = List<Point>()
   miles = course.road.checked_miles()
   prove miles.size > 0 and miles[0] == 0
-  for next, mile in miles {
-    invariant points.size == next
-    invariant if next == 0 { is_same_state(trip.rig, top) }
-    invariant if next > 0 { is_same_state(points[0].rig, top) }
-    invariant every point in points { is_no_later(point.rig, trip.rig) }
-    invariant if next > 0 {
-      points[next - 1].rig.ticks == trip.rig.ticks
-    } else {
-      Trip.step never called
+  var early: Ending? = none
+  trip.follow_cues(course.truck, habit)
+  trip.watch(course)
+  var points: List<Point> = [trip.check_point(course, 0)]
+  while early is none and miles.get(points.size) is some(mile) {
+    invariant are_checked_in_turn(points, miles, early)
+    invariant is_same_state(points[0].rig, top)
+    invariant if early is not none or points.size == miles.size {
+      identical(points[points.size - 1].rig, trip.rig)
     }
 
+    invariant every point in points { is_no_later(point.rig, trip.rig) }
     invariant every Trip.step(after, _) returned _ {
-      is_no_later(after.rig, trip.rig) and are_true_to(points, miles, after.rig)
+      is_no_later(after.rig, trip.rig)
+        and are_true_to(points, miles, after.rig)
+        and (if points[points.size - 1].rig.ticks <= after.rig.ticks < trip.rig.ticks {
+          points.size < miles.size and not has_reached(after.rig, miles[points.size])
+        })
     }
 
     invariant if habit.uses_only(course.truck.gears) {
@@ -215,88 +230,42 @@ pub fn drive(course: Course, habit: Habit) -> Run {
     }
 
     invariant if course.truck.overspeeds(trip.rig.gear, trip.rig.mph) { has_overspeed(trip.events) }
-    invariant every Trip.step(after, _) returned _ { begins_with(trip.events, after.events) }
     invariant if trip.rig.air.is_low() { has_low_air(trip.events) }
+    invariant accounts_for(trip.events, trip.peaks, course.limits, top)
     invariant every Trip.step(after, _) returned _ {
-      if after.rig.air.is_low() { has_low_air(trip.events) }
-    }
-
-    invariant every Trip.step(after, _) returned _ {
-      accounts_for(trip.events, trip.peaks, course.limits, after.rig)
-    }
-
-    invariant if next > 0 { accounts_for(trip.events, trip.peaks, course.limits, top) }
-
-    invariant every Trip.step(after, _) returned _ {
-      if course.truck.overspeeds(after.rig.gear, after.rig.mph) { has_overspeed(trip.events) }
-    }
-
-    invariant every Trip.step(after, _) returned _ {
-      if after.rig.drums.any(drum => drum.degrees > 500.0) { has_fade(trip.events) }
+      begins_with(trip.events, after.events)
+        and accounts_for(trip.events, trip.peaks, course.limits, after.rig)
+        and (if after.rig.air.is_low() { has_low_air(trip.events) })
+        and (if course.truck.overspeeds(after.rig.gear, after.rig.mph) {
+          has_overspeed(trip.events)
+        })
+        and (if after.rig.drums.any(drum => drum.degrees > 500.0) { has_fade(trip.events) })
     }
 
     invariant if habit.never_shifts() and trip.first_lug is none {
-      (next == 0 or not limits.is_lugging(habit.gear, top.mph))
+      not limits.is_lugging(habit.gear, top.mph)
         and every Trip.step(after, _) returned _ {
           not limits.is_lugging(habit.gear, after.rig.mph)
         }
     }
 
-    prove if next == 0 { mile == 0 }
-    prove if next == 0 { has_reached(trip.rig, mile) }
-    spec setting_off = trip.rig.ticks
-    trip.follow_cues(course.truck, habit)
-    trip.watch(course)
-    prove if next == 0 { has_reached(trip.rig, mile) }
-    while trip.rig.feet < road.to_feet(mile) {
-      invariant if next == 0 { has_reached(trip.rig, mile) and is_same_state(trip.rig, top) }
-      invariant if habit.uses_only(course.truck.gears) { course.truck.gears.has(trip.rig.gear) }
-      invariant if habit.never_shifts() { trip.rig.gear == habit.gear }
-      invariant every point in points { is_no_later(point.rig, trip.rig) }
-      invariant every Trip.step(after, _) returned _ {
-        is_no_later(after.rig, trip.rig)
-          and are_true_to(points, miles, after.rig)
-          and (if setting_off <= after.rig.ticks < trip.rig.ticks {
-            not has_reached(after.rig, mile)
-          })
-      }
-
-      invariant if next == 0 { Trip.step never called }
-
-      invariant if course.truck.overspeeds(trip.rig.gear, trip.rig.mph) {
-        has_overspeed(trip.events)
-      }
-
-      invariant every Trip.step(after, _) returned _ { begins_with(trip.events, after.events) }
-      invariant if trip.rig.air.is_low() { has_low_air(trip.events) }
-
-      invariant every Trip.step(after, _) returned _ {
-        accounts_for(trip.events, trip.peaks, course.limits, after.rig)
-      }
-
-      invariant accounts_for(trip.events, trip.peaks, course.limits, top)
-
+    if trip.rig.feet < road.to_feet(mile) {
       trip.step(course)
-      if early_ending(trip.rig) is some(ending) {
-        trip.watch(course)
+      early = early_ending(trip.rig)
+      if early is none {
+        trip.follow_cues(course.truck, habit)
+      } else {
         points.push(trip.check_point(course, road.to_miles(trip.rig.feet)))
-        return Run {
-          points,
-          events: trip.events,
-          ending,
-          peaks: trip.peaks,
-          first_lug: trip.first_lug,
-        }
       }
 
-      trip.follow_cues(course.truck, habit)
       trip.watch(course)
+    } else {
+      points.push(trip.check_point(course, mile))
     }
-
-    points.push(trip.check_point(course, mile))
   }
 
-  Run { points, events: trip.events, ending: :bottom, peaks: trip.peaks, first_lug: trip.first_lug }
+  ending = early else :bottom
+  Run { points, events: trip.events, ending, peaks: trip.peaks, first_lug: trip.first_lug }
 }
 
 fn early_ending(rig: Rig) -> Ending? {
