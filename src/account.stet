@@ -1,7 +1,8 @@
 // The mile-by-mile account of one habit's run.
 import unicode { Align }
-import ./descent { Event, Point, Run }
+import ./descent { Point, Run }
 import ./drums { Drum }
+import ./logbook { Event }
 import ./markers { Spacing }
 import ./motion { Course }
 import ./road { Miles }
@@ -91,7 +92,7 @@ fn story(truck: Truck, run: Run) -> Text {
     :engine_wrecked => "the engine is wrecked at {rounded(last.rig.mph)} mph, and the run ends"
   }
 
-  told = run.events.map(event => paragraph("At {mile(event.mile)}, {describe(truck, event)}."))
+  told = run.log.events.map(event => paragraph("At {mile(event.mile)}, {describe(truck, event)}."))
   told.join("") + paragraph("At {mile(last.mile)}, {ending}.")
 }
 

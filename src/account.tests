@@ -80,6 +80,15 @@ test "at one moment, a shift comes first, then heat, then speed" {
   ]
 }
 
+test "at one moment, the first fade comes before a shift" {
+  // The drums begin to fade on the very tick that the truck reaches the shift's mile.
+  expect story_of(hill(2, 8), habit(high, 35, [(1.97, :shift(middle))])).lines() == [
+    "At mile 1.97, drum b0 is the first to fade.",
+    "At mile 1.97, the driver shifts to gear middle at 35 mph.",
+    "At mile 2, the truck reaches the bottom at 35 mph.",
+  ]
+}
+
 test "every part of the road with no stop is listed, and the last point is before the first" {
   course = hill(0.5, 3)
   var run = descent.drive(course, habit(middle, 30))

@@ -55,12 +55,12 @@ fn trial_habit(course: Course, gear: Gear) -> Habit {
 spec fn is_safe(run: Run) -> Bool {
   run.ending is :bottom
     and every point in run.points { point.stop is :clean(_) }
-    and every event in run.events { event.incident is not :overspeed }
+    and every event in run.log.events { event.incident is not :overspeed }
 }
 
 // The school's rule: there's no low air warning, and no limit is broken.
 spec fn is_by_the_book(run: Run) -> Bool {
-  every event in run.events {
+  every event in run.log.events {
     event.incident is not (:low_air | :over_drum_limit(_, _) | :over_speed_limit(_))
   }
 }
@@ -70,11 +70,14 @@ spec fn is_too_high(course: Course, gear: Gear) -> Bool {
 }
 
 spec fn works(course: Course, gear: Gear, run: Run) -> Bool {
-  is_safe(run) and is_by_the_book(run) and not is_too_high(course, gear) and run.first_lug is none
+  is_safe(run)
+    and is_by_the_book(run)
+    and not is_too_high(course, gear)
+    and run.log.first_lug is none
 }
 
 spec fn works_without_fade(course: Course, gear: Gear, run: Run) -> Bool {
-  works(course, gear, run) and not descent.has_fade(run.events)
+  works(course, gear, run) and not run.log.has_fade()
 }
 
 pub fn advise(course: Course) -> Advice {
@@ -120,7 +123,7 @@ pub fn advise(course: Course) -> Advice {
 
   // A recommended gear carries the warning if its drums fade.
   claim if result.recommended is some(best) {
-    best.has_faded == descent.has_fade(descent.drive(course, trial_habit(course, best.gear)).events)
+    best.has_faded == descent.drive(course, trial_habit(course, best.gear)).log.has_fade()
   }
 
   trials = course.truck.gears.map(gear => try_gear(course, gear))
@@ -135,15 +138,14 @@ fn try_gear(course: Course, gear: Gear) -> Trial {
   claim result.gear == gear
   claim (result.flaw is none)
     == works(course, gear, descent.drive(course, trial_habit(course, gear)))
-  claim result.has_faded
-    == descent.has_fade(descent.drive(course, trial_habit(course, gear)).events)
+  claim result.has_faded == descent.drive(course, trial_habit(course, gear)).log.has_fade()
 
   run = descent.drive(course, trial_habit(course, gear))
   Trial {
     gear,
     flaw: find_flaw(run) else find_lugging(course, gear, run),
-    has_faded: run.has_faded(),
-    hottest_degrees: run.peaks.degrees,
+    has_faded: run.log.has_faded(),
+    hottest_degrees: run.log.peaks.degrees,
   }
 }
 
@@ -160,22 +162,22 @@ pub fn find_flaw(run: Run) -> Flaw? {
   }
 
   // The engine can go over its limit and come back between two checked points.
-  for event in run.events {
+  for event in run.log.events {
     if event.incident is :overspeed { return :overspeeds(event.mile) }
   }
 
   if run.ending is not :bottom { return :unfinished(run.last_point().mile) }
 
   // These are ranked by their kind, and not by which happened first.
-  if run.events.first_where(event => event.incident is :low_air) is some(first) {
+  if run.log.events.first_where(event => event.incident is :low_air) is some(first) {
     return :low_air(first.mile)
   }
 
-  if run.events.first_where(event => event.incident is :over_drum_limit(_, _)) is some(first) {
+  if run.log.events.first_where(event => event.incident is :over_drum_limit(_, _)) is some(first) {
     return :over_drum_limit(first.mile)
   }
 
-  if run.events.first_where(event => event.incident is :over_speed_limit(_)) is some(first) {
+  if run.log.events.first_where(event => event.incident is :over_speed_limit(_)) is some(first) {
     return :over_speed_limit(first.mile)
   }
 
@@ -189,14 +191,14 @@ fn place_of(run: Run, index: Int) -> Place {
 
 // A sign may call for less than half of the gear's top speed, or its trial may fall below that.
 fn find_lugging(course: Course, gear: Gear, trial: Run) -> Flaw? {
-  claim (result is not none) == (is_too_high(course, gear) or trial.first_lug is not none)
+  claim (result is not none) == (is_too_high(course, gear) or trial.log.first_lug is not none)
 
   if course.limits.signs.min_by(sign => sign.mph) is some(lowest)
       and gear.top_mph > lowest.speed() * 2 {
     return :too_high(lowest.mph)
   }
 
-  :lugs(try trial.first_lug)
+  :lugs(try trial.log.first_lug)
 }
 
 fn highest_workable(trials: [Trial]) -> Trial? {

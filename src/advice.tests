@@ -1,7 +1,8 @@
-import ./descent { Event, Incident }
 import ./generated { Odd }
 import ./limits { Sign }
+import ./motion { Rig }
 import ./road { Grade, Percent }
+import ./logbook { Incident }
 import ./models { first_below_half }
 import ./samples { high, hill, low, middle, posted }
 import ./truck { Horsepower, Speed, Truck }
@@ -57,7 +58,7 @@ test "a gear isn't recommended if the stop would overspeed the engine" {
   crawler = Gear { name: "crawler", top_mph: 10 }
   course.truck.engine_brake_hp = 0
   course.truck.gears = [crawler]
-  expect descent.drive(course, trial_habit(course, crawler)).events.is_empty()
+  expect descent.drive(course, trial_habit(course, crawler)).log.events.is_empty()
   expect try_gear(course, crawler).flaw == :stop_overspeeds(:at(0.01))
   expect recommended(course) is none
 }
@@ -165,15 +166,16 @@ test "flaws are ranked by their kind, and each has the mile where it first happe
   ]
   for (incident, flaw) in ranks {
     for _ in 0..2 {
-      run.events.push(Event { mile: Miles.units(run.events.size), mph: 30.0, incident })
+      feet = road.to_feet(Miles.units(run.log.events.size))
+      run.log.record(Rig { ..run.points[0].rig, feet }, incident)
     }
 
     expect find_flaw(run) == flaw
-  }
 
-  run.events.truncate(6)
-  run.ending = :halted
-  expect find_flaw(run) == :unfinished(0.1)
+    // Of these, only an overspeed comes before not reaching the bottom.
+    expect find_flaw(Run { ..run, ending: :halted })
+      == if incident is :overspeed { flaw } else { :unfinished(0.1) }
+  }
 }
 
 type Crest = Int where 3 <= it <= 20
@@ -211,7 +213,8 @@ test "a gear that the driver holds at a steady speed isn't refused, however the 
   for grade in grades[1..] { course.road.extend(0.01, grade) }
   course.truck.engine_brake_hp = engine_brake_hp
   gear = Gear { name: "slow", top_mph }
-  expect descent.drive(course, trial_habit(course, gear)).peaks.mph < F64(trial_mph(gear)) + 0.001
+  expect descent.drive(course, trial_habit(course, gear)).log.peaks.mph
+    < F64(trial_mph(gear)) + 0.001
   expect try_gear(course, gear).flaw is none
 }
 

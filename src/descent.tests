@@ -1,10 +1,12 @@
 import ./generated { Odd }
 import ./habits { Style }
+import ./limits { Sign }
+import ./logbook { Incident, Peaks }
 import ./road { Grade }
 import ./truck { Mph, TopMph }
 import ./samples { habit, high, hill, low, middle, posted }
 
-fn Run.incidents(self) -> List<Incident> { @events.map(event => event.incident) }
+fn Run.incidents(self) -> List<Incident> { @log.events.map(event => event.incident) }
 
 fn Trip.at_the_top(course: Course, style: Style) -> Trip {
   Trip { rig: Rig(course.truck, high, 35.0), driver: Driver(style) }
@@ -12,7 +14,7 @@ fn Trip.at_the_top(course: Course, style: Style) -> Trip {
 
 test "an easy run reaches the bottom, and trying stops doesn't disturb it" {
   run = drive(hill(1.05, 3), habit(middle, 35))
-  expect run.ending == :bottom and run.events.is_empty() and run.points.size == 106
+  expect run.ending == :bottom and run.log.events.is_empty() and run.points.size == 106
   for point in run.points {
     expect point.stop is :clean(_) and point.rig.mph.is_near(35.0, 0.001)
     expect 0.0 <= point.rig.feet - road.to_feet(point.mile) < 5.2
@@ -22,7 +24,7 @@ test "an easy run reaches the bottom, and trying stops doesn't disturb it" {
 test "riding the brakes ends in fade, and then a runaway" {
   run = drive(hill(12, 7), habit(middle, 35))
   expect run.incidents() == [:first_fade("b0"), :overspeed]
-  expect run.has_faded() and run.ending == :engine_wrecked
+  expect run.log.has_faded() and run.ending == :engine_wrecked
 }
 
 test "a runaway that ends early has been checked at every point on its way" {
@@ -55,11 +57,11 @@ test "a run ends as soon as the truck is below 1 mph" {
 test "a slight overspeed is recorded once, though it's over by the next checked point" {
   run = drive(hill(0.1, 6), habit(middle, 40, [(0, :style(:snub(40.2, 30)))]))
   expect run.points.all(point => point.rig.mph <= 40.0)
-  expect run.incidents() == [:overspeed] and 40.0 < run.events[0].mph < 40.2
+  expect run.incidents() == [:overspeed] and 40.0 < run.log.events[0].mph < 40.2
 }
 
 test "holding a gear's top speed isn't an overspeed" {
-  expect drive(hill(0.3, each(-1, 0, 6)), habit(middle, 40)).events.is_empty()
+  expect drive(hill(0.3, each(-1, 0, 6)), habit(middle, 40)).log.events.is_empty()
 }
 
 test "fanning ends in a warning, and then the spring brakes" {
@@ -75,7 +77,7 @@ test "the warning sounds again if the air recovers and is then spent again" {
   ]
   run = drive(hill(5, 6), habit(middle, 35, cues))
   expect run.incidents() == [:low_air, :low_air, :springs_on]
-  expect run.events[0].mile < 0.35 and run.events[1].mile > 2
+  expect run.log.events[0].mile < 0.35 and run.log.events[1].mile > 2
 }
 
 test "a driver who turns to fanning or snubbing lets go if the truck is under that speed" {
@@ -102,7 +104,7 @@ test "whatever the driver did before, a fan or a snub waits for its speed, and a
   course.road.extend(1, 6)
   var trip = Trip.at_the_top(course, earlier)
   trip.act(course.truck, :engine_brake(is_engine_brake_on))
-  for _ in 0..switch_at { trip.step(course) }
+  for _ in 0..switch_at { trip.step_and_record(course) }
 
   lower: Mph = max(speed - 20, 2)
   trip.act(course.truck, :style(if is_snub { :snub(speed, lower) } else { :fan(speed) }))
@@ -112,7 +114,7 @@ test "whatever the driver did before, a fan or a snub waits for its speed, and a
     if before.mph >= F64(speed) { is_due = true }
     if is_snub and before.mph <= F64(lower) { is_due = false }
 
-    trip.step(course)
+    trip.step_and_record(course)
     if not is_due { expect trip.rig.air.applied_psi == 0.0 }
 
     // A snub slows the truck by 5 mph in 3 seconds, unless the air won't give that much.
@@ -128,7 +130,7 @@ test "a downshift is refused until the truck has slowed for it" {
     (0.5, :shift(middle)),
   ]
   run = drive(hill(0.6, 4), habit(high, 50, cues))
-  expect run.events.map(event => (event.mile.units, event.incident))
+  expect run.log.events.map(event => (event.mile.units, event.incident))
     == [(10, :shift_refused(middle)), (50, :shifted(middle))]
   expect run.points.map(point => point.rig.gear) == List.filled(50, high) + List.filled(11, middle)
 }
@@ -149,13 +151,13 @@ test "cues take effect at their own mile, in their order" {
     hill(0.1, 0),
     habit(low, 18, [(0.03, :shift(high)), (0.03, :shift(middle)), (0.07, :shift(low))]),
   )
-  expect run.events.map(event => (event.mile.units, event.incident))
+  expect run.log.events.map(event => (event.mile.units, event.incident))
     == [(3, :shifted(high)), (3, :shifted(middle)), (7, :shifted(low))]
 }
 
 // At 33 mph the truck lands exactly on mile 0.22, where dividing by 5,280 falls just short.
 test "a shift isn't reported before its mile" {
-  expect drive(hill(0.3, 0), habit(middle, 33, [(0.22, :shift(high))])).events[0].mile == 0.22
+  expect drive(hill(0.3, 0), habit(middle, 33, [(0.22, :shift(high))])).log.events[0].mile == 0.22
 }
 
 test "a climb that's too steep for the gear ends the run" {
@@ -164,18 +166,18 @@ test "a climb that's too steep for the gear ends the run" {
 
 test "the peaks take in the moments between checked points" {
   run = drive(hill(0.01, 6), habit(middle, 30, [(0, :style(:snub(30.3, 20)))]))
-  expect 30.3 <= run.peaks.mph < 30.5 and run.points.all(point => point.rig.mph <= 30.0)
+  expect 30.3 <= run.log.peaks.mph < 30.5 and run.points.all(point => point.rig.mph <= 30.0)
 
   cooling = drive(hill(0.1, 1), habit(middle, 35, [(0, :style(:hold(26)))]))
-  expect cooling.points.all(point => point.rig.drums[0].degrees < cooling.peaks.degrees)
+  expect cooling.points.all(point => point.rig.drums[0].degrees < cooling.log.peaks.degrees)
 }
 
 test "the peaks take in the first moment and the last, but no trial stop" {
   slowing = drive(hill(0.1, 0), habit(middle, 35, [(0, :style(:no_brakes))]))
-  expect slowing.peaks == Peaks { mph: 35.0, degrees: 150.0 }
+  expect slowing.log.peaks == Peaks { mph: 35.0, degrees: 150.0 }
 
   runaway = drive(hill(2, 9), habit(middle, 30, [(0, :style(:no_brakes))]))
-  expect runaway.ending == :engine_wrecked and runaway.peaks.mph == runaway.last_point().rig.mph
+  expect runaway.ending == :engine_wrecked and runaway.log.peaks.mph == runaway.last_point().rig.mph
 }
 
 test "a limit that's broken only at the first moment, or only at the last, is recorded" {
@@ -205,7 +207,7 @@ test "a line that has just taken effect counts in the stop there, but hasn't mov
 test "a trial stop breaks no limit" {
   // A stop from 60 mph adds over 60 F, and the truck gains speed before its brakes bite.
   course = posted(hill(0.01, 6), [(0, 60)], 200)
-  expect drive(course, habit(high, 60)).events.is_empty()
+  expect drive(course, habit(high, 60)).log.events.is_empty()
 }
 
 test "the drum that's named is the first over the limit, and not the first listed" {
@@ -225,7 +227,7 @@ fn run_of(stops: [Stop]) -> Run {
     stop: stops[at],
   })
 
-  Run { points, events: [], ending: :bottom, peaks: Peaks {} }
+  Run { points, ending: :bottom, log: Logbook() }
 }
 
 test "the last chance comes before a stop is first lost, even if it comes back" {

@@ -42,6 +42,11 @@ pub data Rig {
   drums: List<Drum>,  // In the order of the truck's brakes.
 }
 
+// Whether they're the same, apart from what a habit's cue can change.
+pub spec fn Rig.is_same_state(self, other: Rig) -> Bool {
+  identical(self, Rig { ..other, gear: @gear, is_engine_brake_on: @is_engine_brake_on })
+}
+
 // What the driver's feet do. The throttle is used only to keep the truck from falling below
 // `min_mph`. An emergency is full pedal, with the spring brakes set too.
 pub type Pedals = brake(psi: F64) | throttle(min_mph: F64) | neither | emergency

@@ -76,9 +76,9 @@ fn habit_row(name: Str, run: Run) -> List<Text> {
   [
     name,
     minutes.text(),
-    limits.judged_mph(run.peaks.mph).to_fixed(1),
-    rounded(run.peaks.degrees),
-    describe_result(advice.find_flaw(run), run.has_faded()),
+    limits.judged_mph(run.log.peaks.mph).to_fixed(1),
+    rounded(run.log.peaks.degrees),
+    describe_result(advice.find_flaw(run), run.log.has_faded()),
   ]
 }
 
