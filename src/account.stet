@@ -1,11 +1,11 @@
 // The mile-by-mile account of one habit's run.
 import unicode { Align }
-import ./descent { Point, Run }
 import ./drums { Drum }
 import ./logbook { Event }
 import ./markers { Spacing }
 import ./motion { Course }
 import ./road { Miles }
+import ./runs { Point, Run }
 import ./stopping { Stop }
 import ./truck { Truck }
 import ./wording { heading, mile, paragraph, rounded }

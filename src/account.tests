@@ -1,5 +1,6 @@
 import ./habits { Action, Habit }
 import ./samples { habit, high, hill, low, middle, posted }
+import ./descent
 
 fn account_of(course: Course, driver: Habit) -> Text {
   render(course, driver.name, descent.drive(course, driver))

@@ -1,10 +1,11 @@
 // Judges each gear, and recommends the highest that works.
-import ./descent { Run }
+import ./descent
 import ./habits { Cue, Habit }
 import ./limits { PostedMph }
 import ./motion { Course }
 import ./pace { Leg }
 import ./road { Miles }
+import ./runs { Run }
 import ./stopping { try_stop }
 import ./truck { Gear, Mph }
 

@@ -6,7 +6,7 @@ import ./road { Grade }
 import ./truck { Mph, TopMph }
 import ./samples { habit, high, hill, low, middle, posted }
 
-fn Run.incidents(self) -> List<Incident> { @log.events.map(event => event.incident) }
+fn incidents(run: Run) -> List<Incident> { run.log.events.map(event => event.incident) }
 
 fn Trip.at_the_top(course: Course, style: Style) -> Trip {
   Trip { rig: Rig(course.truck, high, 35.0), driver: Driver(style) }
@@ -23,7 +23,7 @@ test "an easy run reaches the bottom, and trying stops doesn't disturb it" {
 
 test "riding the brakes ends in fade, and then a runaway" {
   run = drive(hill(12, 7), habit(middle, 35))
-  expect run.incidents() == [:first_fade("b0"), :overspeed]
+  expect incidents(run) == [:first_fade("b0"), :overspeed]
   expect run.log.has_faded() and run.ending == :engine_wrecked
 }
 
@@ -57,7 +57,7 @@ test "a run ends as soon as the truck is below 1 mph" {
 test "a slight overspeed is recorded once, though it's over by the next checked point" {
   run = drive(hill(0.1, 6), habit(middle, 40, [(0, :style(:snub(40.2, 30)))]))
   expect run.points.all(point => point.rig.mph <= 40.0)
-  expect run.incidents() == [:overspeed] and 40.0 < run.log.events[0].mph < 40.2
+  expect incidents(run) == [:overspeed] and 40.0 < run.log.events[0].mph < 40.2
 }
 
 test "holding a gear's top speed isn't an overspeed" {
@@ -66,7 +66,7 @@ test "holding a gear's top speed isn't an overspeed" {
 
 test "fanning ends in a warning, and then the spring brakes" {
   run = drive(hill(5, 6), habit(middle, 35, [(0, :style(:fan(35)))]))
-  expect run.incidents() == [:low_air, :springs_on] and run.ending == :halted
+  expect incidents(run) == [:low_air, :springs_on] and run.ending == :halted
 }
 
 test "the warning sounds again if the air recovers and is then spent again" {
@@ -76,7 +76,7 @@ test "the warning sounds again if the air recovers and is then spent again" {
     (2, :style(:fan(35))),
   ]
   run = drive(hill(5, 6), habit(middle, 35, cues))
-  expect run.incidents() == [:low_air, :low_air, :springs_on]
+  expect incidents(run) == [:low_air, :low_air, :springs_on]
   expect run.log.events[0].mile < 0.35 and run.log.events[1].mile > 2
 }
 
@@ -186,13 +186,13 @@ test "a limit that's broken only at the first moment, or only at the last, is re
     posted(hill(0.1, 6), [(0, 30)]),
     habit(middle, 30.1, [(0, :shift(high)), (0, :style(:hold(20)))]),
   )
-  expect slowing.incidents() == [:shifted(high), :over_speed_limit(sign)]
+  expect incidents(slowing) == [:shifted(high), :over_speed_limit(sign)]
 
   // The engine is wrecked on the tick that the truck reaches mile 0.4.
   var course = posted(hill(0.25, 4), [(0.4, 30)])
   course.road.extend(2, 9)
   runaway = drive(course, habit(middle, 30, [(0, :style(:no_brakes))]))
-  expect runaway.incidents() == [:overspeed, :over_speed_limit(Sign { ..sign, mile: 0.4 })]
+  expect incidents(runaway) == [:overspeed, :over_speed_limit(Sign { ..sign, mile: 0.4 })]
 }
 
 test "a line that has just taken effect counts in the stop there, but hasn't moved the pedal yet" {
@@ -213,32 +213,7 @@ test "a trial stop breaks no limit" {
 test "the drum that's named is the first over the limit, and not the first listed" {
   var course = posted(hill(1, 6), [], 200)
   course.truck.brakes[7].stroke = 1
-  expect drive(course, habit(middle, 35)).incidents() == [:over_drum_limit("b7", 200)]
-}
-
-// A made-up run, with a point at each whole mile.
-fn run_of(stops: [Stop]) -> Run {
-  rig = Rig(hill(1, 0).truck, low, 10.0)
-  driver = Driver(:no_brakes)
-  points = List.filled_by(stops.size, at => Point {
-    mile: Miles.units(at * 100),
-    rig,
-    driver,
-    stop: stops[at],
-  })
-
-  Run { points, ending: :bottom, log: Logbook() }
-}
-
-test "the last chance comes before a stop is first lost, even if it comes back" {
-  run = run_of([:clean(90), :overspeeding(900), :impossible, :impossible, :clean(500), :impossible])
-  expect run.last_chance() == 1
-  expect run.spans_without_stop().map(((from, to)) => "{from}-{to}") == ["2.00-3.00", "5.00-5.00"]
-}
-
-test "the last chance may be the end of the run, or there may be none" {
-  expect run_of([:clean(90), :clean(90)]).last_chance() == 1
-  expect run_of([:impossible, :clean(90)]).last_chance() is none
+  expect incidents(drive(course, habit(middle, 35))) == [:over_drum_limit("b7", 200)]
 }
 
 test "any run is checked wherever it went, and no more than a tick late" (odd: Odd) {

@@ -1,8 +1,9 @@
 // The roadside markers, by which a student learns a grade.
-import ./descent { Run }
+import ./descent
 import ./habits { Habit }
 import ./motion { Course }
 import ./road { Miles }
+import ./runs { Run }
 
 // The miles from one marker to the next.
 pub type Gap = Decimal(1)

@@ -1,10 +1,10 @@
 // Slow, plain versions of the program's rules, for tests to compare it with. Keep them apart from
 // the code that they check, or one slip would change both.
-import ./descent { Run }
 import ./habits { Driver, Habit }
 import ./markers { Spacing }
 import ./motion { Course, Rig }
 import ./road { Miles }
+import ./runs { Run }
 import ./truck { Gear, Speed }
 
 // Drives a habit to the bottom with none of descent's or limits' code. It gives the top speed and

@@ -2,12 +2,13 @@
 import unicode
 import ./account
 import ./advice { Advice, Flaw, Place, Trial }
-import ./descent { Run }
+import ./descent
 import ./drums
 import ./lesson { Lesson }
 import ./limits { Limits }
 import ./markers { Spacing }
 import ./motion { Course }
+import ./runs { Run }
 import ./truck { Gear }
 import ./wording { heading, mile, paragraph, rounded, short }
 
