@@ -4,8 +4,7 @@ import ./drums { Drum }
 import ./logbook { Event }
 import ./markers { Spacing }
 import ./motion { Course }
-import ./road { Miles }
-import ./runs { Point, Run }
+import ./runs { Point, Run, Span }
 import ./stopping { Stop }
 import ./truck { Truck }
 import ./wording { heading, mile, paragraph, rounded }
@@ -16,14 +15,14 @@ pub fn render(course: Course, habit_name: Str, run: Run, marker_spacing: Spacing
     heading("Habit: {habit_name}") + gauges(course, points),
     "Drum temperatures in F (* is fading)\n" + temperatures(course.truck, points),
     "Each drum's share of the braking since the row before\n" + shares(course.truck, points),
-    story(course.truck, run) + last_chance(run, marker_spacing),
+    story(course.truck, run) + stop_summary(run, marker_spacing),
   ].join("\n")
 }
 
 // The points that get a row: each whole mile, and the end of the run.
 fn mileposts(run: Run) -> List<Point> {
   before_last = run.points[..run.points.size - 1]
-  before_last.filter(point => point.mile.units % 100 == 0) + [run.last_point()]
+  before_last.filter(point => point.mile.units % 100 == 0) + [run.final_point()]
 }
 
 fn format_table(header: [Text], rows: [List<Text>]) -> Text {
@@ -85,7 +84,7 @@ fn share_row(from: Point, to: Point) -> List<Text> {
 }
 
 fn story(truck: Truck, run: Run) -> Text {
-  last = run.last_point()
+  last = run.final_point()
   ending = match run.ending {
     :bottom => "the truck reaches the bottom at {rounded(last.rig.mph)} mph"
     :halted => "the truck slows to a halt, and the run ends"
@@ -111,16 +110,17 @@ fn describe(truck: Truck, event: Event) -> Text {
   }
 }
 
-fn last_chance(run: Run, marker_spacing: Spacing? = none) -> Text {
-  verdict = if marker_spacing is some(spacing) and markers.last_chance(run, spacing) is some(at) {
+fn stop_summary(run: Run, marker_spacing: Spacing? = none) -> Text {
+  verdict = if marker_spacing is some(spacing)
+      and markers.last_marker_to_stop(run, spacing) is some(at) {
     "the {mile(run.points[at].mile)} marker, in {describe_stop(run.points[at].stop)}"
-  } else if run.last_chance() is some(at) {
+  } else if run.last_point_to_stop() is some(at) {
     "{mile(run.points[at].mile)}, in {describe_stop(run.points[at].stop)}"
   } else {
     "none, not even the top"
   }
 
-  spans = run.spans_without_stop().map(((from, to)) => describe_span(run, from, to))
+  spans = run.spans_without_stop().map(describe_span)
   summary = if spans.is_empty() {
     "A stop is possible at every checked point of this run."
   } else {
@@ -130,11 +130,10 @@ fn last_chance(run: Run, marker_spacing: Spacing? = none) -> Text {
   paragraph(summary) + paragraph("Last point where it could still stop: {verdict}.")
 }
 
-fn describe_span(run: Run, from: Miles, to: Miles) -> Text {
-  // An early end's mile is rounded down, perhaps to that of a point where the truck could stop.
-  if run.points.last_items(2) is [before, _] and before.can_stop() and before.mile == from {
-    return "where the run ends, just past {mile(from)}"
+fn describe_span(span: Span) -> Text {
+  match span.from {
+    :just_past(from) => "where the run ends, just past {mile(from)}"
+    :at(from) if from == span.to => "at {mile(from)}"
+    :at(from) => "from {mile(from)} to {mile(span.to)}"
   }
-
-  if from == to { "at {mile(from)}" } else { "from {mile(from)} to {mile(to)}" }
 }

@@ -1,4 +1,5 @@
 import ./habits { Action, Habit }
+import ./road { Miles }
 import ./samples { habit, high, hill, low, middle, posted }
 import ./descent
 
@@ -95,7 +96,7 @@ test "every part of the road with no stop is listed, and the last point is befor
   var run = descent.drive(course, habit(middle, 30))
   run.points[1].stop = :overspeeding(990)
   for at in [2, 4, 5] { run.points[at].stop = :impossible }
-  expect last_chance(run) == """
+  expect stop_summary(run) == """
     No stop is possible at mile 0.02, or from mile 0.04 to mile 0.05.
     Last point where it could still stop: mile 0.01, in 990 ft, overspeeding.
 
@@ -107,7 +108,7 @@ test "a stop that's lost just as the run ends isn't put at the last point's own 
   course.stopping_feet = 195
   course.truck.gears[0].top_mph = 33
   run = descent.drive(course, habit(course.truck.gears[0], 30, [(0, :style(:no_brakes))]))
-  expect last_chance(run) == """
+  expect stop_summary(run) == """
     No stop is possible where the run ends, just past mile 0.2.
     Last point where it could still stop: mile 0.2, in 191 ft, overspeeding.
 
@@ -123,7 +124,7 @@ test "the last point is printed as coming before every place with no stop" {
   // An early end may be rounded down to the mile of the point before it.
   run.points[3].mile = Miles.units(each(2, 3))
 
-  (lost, last) = last_chance(run).cut_text("Last point")
+  (lost, last) = stop_summary(run).cut_text("Last point")
   expect lost.starts_with("No stop") == run.points.any(point => not point.can_stop())
   if miles_in(last else panic("there's a verdict")) is [(chance, _)] {
     expect miles_in(lost).all(place => place > (chance, false))
@@ -141,7 +142,7 @@ fn run_without_stop_at(lost: [Int]) -> Run {
 }
 
 fn marked_verdict(lost: [Int], spacing: Spacing) -> Text {
-  text = last_chance(run_without_stop_at(lost), spacing)
+  text = stop_summary(run_without_stop_at(lost), spacing)
   (text.cut_text("could still stop: ").1 else panic("there's a verdict")).trim()
 }
 
@@ -163,20 +164,20 @@ test "the note of overspeeding is the marker's own" {
   var run = run_without_stop_at([70])
   run.points[40].stop = :overspeeding(140)
   run.points[69].stop = :overspeeding(169)
-  expect last_chance(run, 0.4).contains("the mile 0.4 marker, in 140 ft,\noverspeeding.")
-  expect last_chance(run, 0.5).contains("the mile 0.5 marker, in 150 ft.")
+  expect stop_summary(run, 0.4).contains("the mile 0.4 marker, in 140 ft,\noverspeeding.")
+  expect stop_summary(run, 0.5).contains("the mile 0.5 marker, in 150 ft.")
 }
 
 test "no marker is named if the stop is never lost, or is lost at the top" {
   run = if each(false, true) { run_without_stop_at([0]) } else { run_without_stop_at([]) }
-  expect last_chance(run, 0.5) == last_chance(run)
+  expect stop_summary(run, 0.5) == stop_summary(run)
 }
 
 test "an early end that shares a marker's mile doesn't give its stop to the marker" {
   var run = run_without_stop_at([21])
   run.points.truncate(22)
   run.points[21].mile = 0.2
-  expect last_chance(run, 0.2) == """
+  expect stop_summary(run, 0.2) == """
     No stop is possible where the run ends, just past mile 0.2.
     Last point where it could still stop: the mile 0.2 marker, in 120 ft.
 

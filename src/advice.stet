@@ -5,12 +5,9 @@ import ./limits { PostedMph }
 import ./motion { Course }
 import ./pace { Leg }
 import ./road { Miles }
-import ./runs { Run }
+import ./runs { Place, Run }
 import ./stopping { try_stop }
 import ./truck { Gear, Mph }
-
-// Where a stop was tried. An early end's mile is rounded down, perhaps to that of the point before.
-pub type Place = at(Miles) | just_past(Miles)
 
 // Why a gear or a habit doesn't work.
 pub type Flaw =
@@ -157,8 +154,8 @@ pub fn find_flaw(run: Run) -> Flaw? {
   for at, point in run.points {
     match point.stop {
       :clean(_) => {}
-      :overspeeding(_) => return :stop_overspeeds(place_of(run, at))
-      :impossible => return :no_stop(place_of(run, at))
+      :overspeeding(_) => return :stop_overspeeds(run.place_of(at))
+      :impossible => return :no_stop(run.place_of(at))
     }
   }
 
@@ -167,7 +164,7 @@ pub fn find_flaw(run: Run) -> Flaw? {
     if event.incident is :overspeed { return :overspeeds(event.mile) }
   }
 
-  if run.ending is not :bottom { return :unfinished(run.last_point().mile) }
+  if run.ending is not :bottom { return :unfinished(run.final_point().mile) }
 
   // These are ranked by their kind, and not by which happened first.
   if run.log.events.first_where(event => event.incident is :low_air) is some(first) {
@@ -183,11 +180,6 @@ pub fn find_flaw(run: Run) -> Flaw? {
   }
 
   none
-}
-
-fn place_of(run: Run, index: Int) -> Place {
-  mile = run.points[index].mile
-  if index > 0 and run.points[index - 1].mile == mile { :just_past(mile) } else { :at(mile) }
 }
 
 // A sign may call for less than half of the gear's top speed, or its trial may fall below that.

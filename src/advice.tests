@@ -97,7 +97,7 @@ test "a gear's hottest drum and its fade are reported, though the drums cool bef
   at_the_foot = try_gear(course, high)
   course.road.extend(10, 0)
 
-  bottom = descent.drive(course, trial_habit(course, high)).last_point().rig
+  bottom = descent.drive(course, trial_habit(course, high)).final_point().rig
   expect bottom.drums.all(drum => drum.degrees < 450.0)
   expect try_gear(course, high) == at_the_foot
   expect at_the_foot.has_faded and at_the_foot.hottest_degrees.is_near(612.0, 5.0)

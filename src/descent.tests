@@ -33,7 +33,7 @@ test "a runaway that ends early has been checked at every point on its way" {
   var course = hill(0.25, 4)
   course.road.extend(2, grade)
   run = drive(course, habit(middle, 30, [(0, :style(:no_brakes))]))
-  expect run.ending == :engine_wrecked and 60.0 < run.last_point().rig.mph < 60.2
+  expect run.ending == :engine_wrecked and 60.0 < run.final_point().rig.mph < 60.2
   expect run.points.map(point => point.mile.units) == List.filled_by(40, at => at) + last_miles
   expect run.points.all(point => 0.0 <= point.rig.feet - road.to_feet(point.mile) < 52.8)
 }
@@ -44,14 +44,14 @@ test "the last point to stop doesn't rely on the brake of an engine that's wreck
   course.truck.gears = [Gear { name: "7", top_mph: 33 }]
   cues: List<(Miles, Action)> = [(0, :engine_brake(true)), (0, :style(:no_brakes))]
   run = drive(course, habit(course.truck.gears[0], 30, cues))
-  expect run.ending == :engine_wrecked and run.last_point().mile == 0.25
-  expect run.last_point().stop == :impossible
-  expect run.last_chance() is some(at) and run.points[at].mile == 0.24
+  expect run.ending == :engine_wrecked and run.final_point().mile == 0.25
+  expect run.final_point().stop == :impossible
+  expect run.last_point_to_stop() is some(at) and run.points[at].mile == 0.24
 }
 
 test "a run ends as soon as the truck is below 1 mph" {
   run = drive(hill(1, 0), habit(low, 10, [(0, :style(:no_brakes))]))
-  expect run.ending == :halted and 0.98 < run.last_point().rig.mph < 1.0
+  expect run.ending == :halted and 0.98 < run.final_point().rig.mph < 1.0
 }
 
 test "a slight overspeed is recorded once, though it's over by the next checked point" {
@@ -85,8 +85,8 @@ test "a driver who turns to fanning or snubbing lets go if the truck is under th
   course.truck.pounds = 30_000
   style: Style = each(:fan(30), :snub(30, 3))
   run = drive(course, habit(middle, 5, [(0.1, :style(style))]))
-  expect run.ending == :bottom and 10.0 < run.last_point().rig.mph < 30.0
-  expect run.last_point().rig.drums[0].work == run.points[10].rig.drums[0].work
+  expect run.ending == :bottom and 10.0 < run.final_point().rig.mph < 30.0
+  expect run.final_point().rig.drums[0].work == run.points[10].rig.drums[0].work
 }
 
 type Tick = Int where 0 <= it <= 30
@@ -177,7 +177,8 @@ test "the peaks take in the first moment and the last, but no trial stop" {
   expect slowing.log.peaks == Peaks { mph: 35.0, degrees: 150.0 }
 
   runaway = drive(hill(2, 9), habit(middle, 30, [(0, :style(:no_brakes))]))
-  expect runaway.ending == :engine_wrecked and runaway.log.peaks.mph == runaway.last_point().rig.mph
+  expect runaway.ending == :engine_wrecked
+    and runaway.log.peaks.mph == runaway.final_point().rig.mph
 }
 
 test "a limit that's broken only at the first moment, or only at the last, is recorded" {
@@ -223,7 +224,7 @@ test "any run is checked wherever it went, and no more than a tick late" (odd: O
   expect miles.is_sorted()
 
   for hundredth in 0..=odd.stretches.sum(((length, _)) => length) {
-    if F64(hundredth) * 52.8 < run.last_point().rig.feet { expect miles.has(hundredth) }
+    if F64(hundredth) * 52.8 < run.final_point().rig.feet { expect miles.has(hundredth) }
   }
 
   // Even a runaway goes under 27 ft in a tick.

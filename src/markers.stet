@@ -14,13 +14,13 @@ fn stands_at(mile: Miles, spacing: Spacing) -> Bool { mile.units % (spacing.unit
 
 // The index of the point at the last marker where the truck could still stop, or none if the stop
 // isn't lost partway down. The next marker may be nearer to the last point, but it's too late.
-pub fn last_chance(run: Run, spacing: Spacing) -> Size? {
+pub fn last_marker_to_stop(run: Run, spacing: Spacing) -> Size? {
   // It's never too late: the truck can stop at that marker, and at every point before it.
   claim if result is some(marker) {
     marker < run.points.size and every at in 0..=marker { run.points[at].stop is not :impossible }
   }
 
-  last = try run.last_chance()
+  last = try run.last_point_to_stop()
   if last == run.points.size - 1 { return none }
   run.points[..=last].find_last_where(point => stands_at(point.mile, spacing))
 }
@@ -46,7 +46,7 @@ spec fn is_right_marker(named: Size?, run: Run, spacing: Spacing) -> Bool {
 
 pub proof fn names_the_right_marker(course: Course, habit: Habit, spacing: Spacing) {
   claim if course.road.checked_miles() returns _ and descent.drive(course, habit) returns run {
-    is_right_marker(last_chance(run, spacing), run, spacing)
+    is_right_marker(last_marker_to_stop(run, spacing), run, spacing)
   }
 
   if course.road.checked_miles() returns checked and descent.drive(course, habit) returns run {
@@ -64,7 +64,7 @@ proof fn no_marker_is_skipped(checked: [Miles], run: Run, spacing: Spacing) {
     if 0 <= mile <= checked[checked.size - 1] and mile.units % 10 == 0 { checked.has(mile) }
   }
 
-  claim is_right_marker(last_chance(run, spacing), run, spacing)
+  claim is_right_marker(last_marker_to_stop(run, spacing), run, spacing)
 
   spec gap = spacing.units * 10
   if run.points.find_where(point => point.stop is :impossible) is some(lost) and lost > 0 {

@@ -1,14 +1,14 @@
 // Works through a lesson, and writes it out for the student.
 import unicode
 import ./account
-import ./advice { Advice, Flaw, Place, Trial }
+import ./advice { Advice, Flaw, Trial }
 import ./descent
 import ./drums
 import ./lesson { Lesson }
 import ./limits { Limits }
 import ./markers { Spacing }
 import ./motion { Course }
-import ./runs { Run }
+import ./runs { Place, Run }
 import ./truck { Gear }
 import ./wording { heading, mile, paragraph, rounded, short }
 
@@ -72,7 +72,7 @@ fn comparison(rows: [List<Text>]) -> Text {
 }
 
 fn habit_row(name: Str, run: Run) -> List<Text> {
-  minutes = Minutes.from_ratio(run.last_point().rig.ticks, 60 * motion.ticks_per_second, :half_up)
+  minutes = Minutes.from_ratio(run.final_point().rig.ticks, 60 * motion.ticks_per_second, :half_up)
     else panic("a run's time fits in Minutes")
   [
     name,
