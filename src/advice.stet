@@ -3,7 +3,7 @@ import ./descent
 import ./habits { Cue, Habit }
 import ./limits { PostedMph }
 import ./motion { Course }
-import ./pace { Leg }
+import ./pace
 import ./road { Miles }
 import ./runs { Place, Run }
 import ./stopping { try_stop }
@@ -21,7 +21,10 @@ pub type Flaw =
   | too_high(limit: PostedMph)
   | lugs(Miles)
 
-pub data Trial { gear: Gear, flaw: Flaw?, has_faded: Bool, hottest_degrees: F64 }
+// A gear is tried by driving `habit`, which is also what the report prints.
+pub data Trial { habit: Habit, flaw: Flaw?, has_faded: Bool, hottest_degrees: F64 }
+
+pub fn Trial.gear(self) -> read Gear { @habit.gear }
 
 pub data Advice {
   trials: List<Trial>,  // In the order that the gears were listed.
@@ -37,16 +40,15 @@ fn trial_mph(gear: Gear) -> Mph {
   (gear.top_mph * 9).div(10, :down)
 }
 
-pub fn trial_legs(course: Course, gear: Gear) -> List<Leg> {
-  pace.legs(course.limits, trial_mph(gear))
-}
-
 fn trial_habit(course: Course, gear: Gear) -> Habit {
-  legs = trial_legs(course, gear)
+  legs = pace.legs(course.limits, trial_mph(gear))
   engine_brake = Cue { mile: 0, action: :engine_brake(true) }
   holds = legs[1..].map(leg => Cue { mile: leg.mile, action: :style(:hold(leg.mph)) })
   Habit { name: gear.name, gear, mph: legs[0].mph, cues: [engine_brake] + holds }
 }
+
+// This is for the claims. It's ordinary code, so that the prover may suppose that it returns.
+fn trial_run(course: Course, gear: Gear) -> Run { descent.drive(course, trial_habit(course, gear)) }
 
 // The spec's rule: the truck gets down in this gear, and a full stop is possible at every checked
 // point, all without overspeeding the engine.
@@ -67,64 +69,64 @@ spec fn is_too_high(course: Course, gear: Gear) -> Bool {
   any sign in course.limits.signs { gear.top_mph.units > 2 * 10 * sign.mph }
 }
 
-spec fn works(course: Course, gear: Gear, run: Run) -> Bool {
+spec fn works(course: Course, gear: Gear) -> Bool {
+  run = trial_run(course, gear)
   is_safe(run)
     and is_by_the_book(run)
     and not is_too_high(course, gear)
     and run.log.first_lug is none
 }
 
-spec fn works_without_fade(course: Course, gear: Gear, run: Run) -> Bool {
-  works(course, gear, run) and not run.log.has_fade()
+spec fn works_without_fade(course: Course, gear: Gear) -> Bool {
+  works(course, gear) and not trial_run(course, gear).log.has_fade()
 }
 
 pub fn advise(course: Course) -> Advice {
-  // A recommended gear is a listed one, and works.
+  // A recommended gear is a listed one, and works. It comes with the habit that was tried.
   claim if result.recommended is some(best) {
-    course.truck.gears.has(best.gear)
-      and works(course, best.gear, descent.drive(course, trial_habit(course, best.gear)))
+    course.truck.gears.has(best.gear())
+      and works(course, best.gear())
+      and best.habit == trial_habit(course, best.gear())
   }
 
   // Its trial starts at the speed to hold at the top, keeps that gear, and stops cleanly at each
   // checked point.
   claim if result.recommended is some(best) {
-    points = descent.drive(course, trial_habit(course, best.gear)).points
+    points = trial_run(course, best.gear()).points
     points.map(point => point.mile) == course.road.checked_miles()
-      and identical(points[0].rig.mph, F64(pace.held_mph(course.limits, trial_mph(best.gear), 0)))
+      and identical(points[0].rig.mph, F64(pace.held_mph(course.limits, trial_mph(best.gear()), 0)))
       and every point in points {
-        point.rig.gear == best.gear and try_stop(course, point.rig, point.driver) is :clean(_)
+        point.rig.gear == best.gear() and try_stop(course, point.rig, point.driver) is :clean(_)
       }
   }
 
   // If any listed gear works, then it or a higher one is recommended.
   claim every gear in course.truck.gears {
-    if works(course, gear, descent.drive(course, trial_habit(course, gear))) {
-      result.recommended is some(best) and gear.top_mph <= best.gear.top_mph
+    if works(course, gear) {
+      result.recommended is some(best) and gear.top_mph <= best.gear().top_mph
     }
   }
 
   // The gear that's offered as having no fade is the highest listed one that works and has none.
   claim if result.highest_without_fade is some(cool) {
-    course.truck.gears.has(cool.gear)
-      and works_without_fade(
-        course,
-        cool.gear,
-        descent.drive(course, trial_habit(course, cool.gear)),
-      )
+    course.truck.gears.has(cool.gear()) and works_without_fade(course, cool.gear())
   }
 
   claim every gear in course.truck.gears {
-    if works_without_fade(course, gear, descent.drive(course, trial_habit(course, gear))) {
-      result.highest_without_fade is some(cool) and gear.top_mph <= cool.gear.top_mph
+    if works_without_fade(course, gear) {
+      result.highest_without_fade is some(cool) and gear.top_mph <= cool.gear().top_mph
     }
   }
 
   // A recommended gear carries the warning if its drums fade.
   claim if result.recommended is some(best) {
-    best.has_faded == descent.drive(course, trial_habit(course, best.gear)).log.has_fade()
+    best.has_faded == trial_run(course, best.gear()).log.has_fade()
   }
 
   trials = course.truck.gears.map(gear => try_gear(course, gear))
+
+  // This step keeps the proof quick.
+  prove every trial in trials { course.truck.gears.has(trial.gear()) }
   Advice {
     recommended: highest_workable(trials),
     highest_without_fade: highest_workable(trials.filter(trial => not trial.has_faded)),
@@ -133,15 +135,15 @@ pub fn advise(course: Course) -> Advice {
 }
 
 fn try_gear(course: Course, gear: Gear) -> Trial {
-  claim result.gear == gear
-  claim (result.flaw is none)
-    == works(course, gear, descent.drive(course, trial_habit(course, gear)))
-  claim result.has_faded == descent.drive(course, trial_habit(course, gear)).log.has_fade()
+  claim result.gear() == gear and result.habit == trial_habit(course, gear)
+  claim (result.flaw is none) == works(course, gear)
+  claim result.has_faded == trial_run(course, gear).log.has_fade()
 
-  run = descent.drive(course, trial_habit(course, gear))
+  habit = trial_habit(course, gear)
+  run = descent.drive(course, habit)
   Trial {
-    gear,
-    flaw: find_flaw(run) else find_lugging(course, gear, run),
+    habit,
+    flaw: find_flaw(run) else find_too_high(course, gear) else find_lugging(run),
     has_faded: run.log.has_faded(),
     hottest_degrees: run.log.peaks.degrees,
   }
@@ -182,18 +184,20 @@ pub fn find_flaw(run: Run) -> Flaw? {
   none
 }
 
-// A sign may call for less than half of the gear's top speed, or its trial may fall below that.
-fn find_lugging(course: Course, gear: Gear, trial: Run) -> Flaw? {
-  claim (result is not none) == (is_too_high(course, gear) or trial.log.first_lug is not none)
+// A gear is too high if a sign calls for less than half of its top speed.
+fn find_too_high(course: Course, gear: Gear) -> Flaw? {
+  claim (result is not none) == is_too_high(course, gear)
 
-  if course.limits.signs.min_by(sign => sign.mph) is some(lowest)
-      and gear.top_mph > lowest.speed() * 2 {
-    return :too_high(lowest.mph)
-  }
+  lowest = try course.limits.signs.min_by(sign => sign.mph)
+  if gear.top_mph > lowest.speed() * 2 { :too_high(lowest.mph) } else { none }
+}
 
-  :lugs(try trial.log.first_lug)
+fn find_lugging(run: Run) -> Flaw? {
+  claim (result is none) == (run.log.first_lug is none)
+
+  :lugs(try run.log.first_lug)
 }
 
 fn highest_workable(trials: [Trial]) -> Trial? {
-  trials.filter(trial => trial.flaw is none).max_by(trial => trial.gear.top_mph)
+  trials.filter(trial => trial.flaw is none).max_by(trial => trial.gear().top_mph)
 }

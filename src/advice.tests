@@ -7,7 +7,7 @@ import ./models { first_below_half }
 import ./samples { high, hill, low, middle, posted }
 import ./truck { Horsepower, Speed, Truck }
 
-fn recommended(course: Course) -> Gear? { advise(course).recommended?.gear }
+fn recommended(course: Course) -> Gear? { advise(course).recommended?.gear() }
 
 test "a harder hill needs a lower gear" {
   expect recommended(hill(1, 3)) == high
@@ -26,13 +26,13 @@ test "the highest gear is the fastest, however they're listed" {
 
 test "a gear is tried at 90% of its top speed, with the engine brake on" {
   course = hill(0.3, 6)
-  points = descent.drive(course, trial_habit(course, Gear { name: "odd", top_mph: 40.5 })).points
+  points = trial_run(course, Gear { name: "odd", top_mph: 40.5 }).points
   expect points.all(point => point.rig.is_engine_brake_on and point.rig.mph.is_near(36.4, 0.001))
 }
 
 test "a trial has slowed by a lower sign, and doesn't speed up before a higher one" {
   course = posted(hill(1.5, 6), [(0, 35), (0.7, 25), (1, 55)])
-  speeds = descent.drive(course, trial_habit(course, middle)).points.map(point => point.rig.mph)
+  speeds = trial_run(course, middle).points.map(point => point.rig.mph)
   expect speeds[..=20].all(mph => mph.is_near(35.0, 0.001))
   expect speeds[30..=100].all(mph => mph.is_near(25.0, 0.001))
   expect speeds[110..].all(mph => mph.is_near(36.0, 0.001))
@@ -58,7 +58,7 @@ test "a gear isn't recommended if the stop would overspeed the engine" {
   crawler = Gear { name: "crawler", top_mph: 10 }
   course.truck.engine_brake_hp = 0
   course.truck.gears = [crawler]
-  expect descent.drive(course, trial_habit(course, crawler)).log.events.is_empty()
+  expect trial_run(course, crawler).log.events.is_empty()
   expect try_gear(course, crawler).flaw == :stop_overspeeds(:at(0.01))
   expect recommended(course) is none
 }
@@ -78,7 +78,7 @@ test "a gear isn't recommended if it overspeeds only between checked points" {
   course.truck = Truck { ..course.truck, pounds: 500_000, engine_brake_hp: 0, gears: [crawler] }
   course.truck.brakes.append(copy course.truck.brakes[..5])
 
-  run = descent.drive(course, trial_habit(course, crawler))
+  run = trial_run(course, crawler)
   expect run.ending == :bottom and run.points.all(point => point.stop is :clean(_))
   expect try_gear(course, crawler).flaw == :overspeeds(0.33)
   expect recommended(course) is none
@@ -97,7 +97,7 @@ test "a gear's hottest drum and its fade are reported, though the drums cool bef
   at_the_foot = try_gear(course, high)
   course.road.extend(10, 0)
 
-  bottom = descent.drive(course, trial_habit(course, high)).final_point().rig
+  bottom = trial_run(course, high).final_point().rig
   expect bottom.drums.all(drum => drum.degrees < 450.0)
   expect try_gear(course, high) == at_the_foot
   expect at_the_foot.has_faded and at_the_foot.hottest_degrees.is_near(612.0, 5.0)
@@ -105,9 +105,9 @@ test "a gear's hottest drum and its fade are reported, though the drums cool bef
 
 test "a workable gear that fades comes with one that doesn't" {
   advice = advise(hill(10, 7))
-  expect advice.recommended is some(best) and best.gear == middle and best.has_faded
+  expect advice.recommended is some(best) and best.gear() == middle and best.has_faded
   expect advice.trials[1].hottest_degrees.is_near(620.0, 5.0)
-  expect advice.highest_without_fade?.gear == low
+  expect advice.highest_without_fade?.gear() == low
 }
 
 test "a gear isn't recommended if its low air warning sounds, though the lesson has no limits" {
@@ -141,7 +141,7 @@ test "a gear may go up to twice the lowest limit, wherever that's posted, and no
   course.truck.gears = [middle, Gear { name: "higher", top_mph: 40.1 }]
   advice = advise(course)
   expect advice.trials[1].flaw == :too_high(20)
-  expect advice.recommended?.gear == middle and advice.highest_without_fade?.gear == middle
+  expect advice.recommended?.gear() == middle and advice.highest_without_fade?.gear() == middle
 }
 
 test "a gear that's too high is told of any other flaw instead" {
@@ -213,8 +213,7 @@ test "a gear that the driver holds at a steady speed isn't refused, however the 
   for grade in grades[1..] { course.road.extend(0.01, grade) }
   course.truck.engine_brake_hp = engine_brake_hp
   gear = Gear { name: "slow", top_mph }
-  expect descent.drive(course, trial_habit(course, gear)).log.peaks.mph
-    < F64(trial_mph(gear)) + 0.001
+  expect trial_run(course, gear).log.peaks.mph < F64(trial_mph(gear)) + 0.001
   expect try_gear(course, gear).flaw is none
 }
 

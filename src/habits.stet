@@ -23,6 +23,11 @@ pub data Cue { mile: Miles, action: Action }
 // which are in the order of their miles.
 pub data Habit { name: Text, gear: Gear, mph: Mph, cues: List<Cue> } where mph <= gear.top_mph
 
+// The starting speed, and each speed that a cue says to hold.
+pub fn Habit.held_speeds(self) -> List<Mph> {
+  [@mph] + @cues.filter_map(cue => if cue.action is :style(:hold(mph)) { mph } else { none })
+}
+
 pub spec fn Habit.uses_only(self, gears: [Gear]) -> Bool {
   gears.has(@gear) and every cue in @cues {
     if cue.action is :shift(gear) { gears.has(gear) }

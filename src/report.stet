@@ -4,12 +4,13 @@ import ./account
 import ./advice { Advice, Flaw, Trial }
 import ./descent
 import ./drums
+import ./habits { Habit }
 import ./lesson { Lesson }
 import ./limits { Limits }
 import ./markers { Spacing }
 import ./motion { Course }
 import ./runs { Place, Run }
-import ./truck { Gear }
+import ./script
 import ./wording { heading, mile, paragraph, rounded, short }
 
 type Minutes = Decimal(1)
@@ -87,8 +88,8 @@ fn gear_choice(course: Course, verdict: Advice) -> Text {
   var rows: List<List<Text>> = [["gear", "mph", "hottest F", "result"]]
   for trial in verdict.trials {
     rows.push([
-      trial.gear.name,
-      held_speeds(course, trial.gear),
+      trial.gear().name,
+      speed_range(trial),
       rounded(trial.hottest_degrees),
       describe_result(trial.flaw, trial.has_faded),
     ])
@@ -104,9 +105,9 @@ fn gear_choice(course: Course, verdict: Advice) -> Text {
     heading("Choosing a gear")
       + paragraph("Each gear is held all the way down, {pace}, with the engine brake on."),
     unicode.format_table(rows, [:right, :right, :right, :left]),
-    recommendation(course, verdict),
+    recommendation(verdict),
   ]
-  if verdict.recommended is some(best) { parts.push(recommended_habit(course, best.gear)) }
+  if verdict.recommended is some(best) { parts.push(recommended_habit(best)) }
   parts.join("\n")
 }
 
@@ -136,14 +137,14 @@ fn describe_place(place: Place) -> Text {
   }
 }
 
-fn recommendation(course: Course, verdict: Advice) -> Text {
+fn recommendation(verdict: Advice) -> Text {
   best = verdict.recommended
     else return paragraph("None of the listed gears works. No gear is recommended.")
-  headline = paragraph("Highest workable gear: {gear_and_speed(course, best)}.")
+  headline = paragraph("Highest workable gear: {gear_and_speed(best)}.")
   if not best.has_faded { return headline }
 
   alternative = if verdict.highest_without_fade is some(cooler) {
-    "The highest that works with no fade is gear {gear_and_speed(course, cooler)}."
+    "The highest that works with no fade is gear {gear_and_speed(cooler)}."
   } else {
     "No listed gear works without fade."
   }
@@ -151,23 +152,15 @@ fn recommendation(course: Course, verdict: Advice) -> Text {
   headline + paragraph("Its drums fade, which leaves less for an emergency. {alternative}")
 }
 
-// The gear's trial, as lines for a lesson. They aren't wrapped, so that they can be read back.
-fn recommended_habit(course: Course, gear: Gear) -> Text {
-  legs = advice.trial_legs(course, gear)
-  var text = paragraph("To see it driven, add these lines to the lesson:")
-  text.add("habit Recommended\n")
-  text.add("  start in gear {gear.name} at {legs[0].mph} mph\n")
-  text.add("  engine brake on\n")
-  for leg in legs[1..] { text.add("  at {mile(leg.mile)} hold {leg.mph} mph\n") }
-  text
+fn recommended_habit(trial: Trial) -> Text {
+  paragraph("To see it driven, add these lines to the lesson:")
+    + script.write_habit(Habit { ..trial.habit, name: "Recommended" })
 }
 
-fn gear_and_speed(course: Course, trial: Trial) -> Text {
-  "{trial.gear.name}, at {held_speeds(course, trial.gear)} mph"
-}
+fn gear_and_speed(trial: Trial) -> Text { "{trial.gear().name}, at {speed_range(trial)} mph" }
 
-fn held_speeds(course: Course, gear: Gear) -> Text {
-  speeds = advice.trial_legs(course, gear).map(leg => leg.mph).sorted()
+fn speed_range(trial: Trial) -> Text {
+  speeds = trial.habit.held_speeds().sorted()
   (lowest, highest) = (speeds[0], speeds[speeds.size - 1])
   if lowest == highest { "{lowest}" } else { "{lowest} to {highest}" }
 }

@@ -4,8 +4,8 @@ import ./samples { hill, posted }
 import ./truck { Gear, Speed }
 
 test "each gear's row says why it does or doesn't work" {
-  gear = Gear { name: "3", top_mph: 20 }
-  works = Trial { gear, flaw: none, has_faded: false, hottest_degrees: 400.0 }
+  habit = samples.habit(Gear { name: "3", top_mph: 20 }, 18, [(0, :engine_brake(true))])
+  works = Trial { habit, flaw: none, has_faded: false, hottest_degrees: 400.0 }
   fades = Trial { ..works, has_faded: true, hottest_degrees: 612.4 }
   flaws: List<Flaw> = [
     :no_stop(:at(1)),
@@ -56,7 +56,7 @@ test "a held speed that varies is given as its lowest and highest" {
 
 test "the printed habit has a hold line only where the held speed changes" {
   course = posted(hill(20, 3), [(0.3, 30), (0.8, 55), (1.2, 25), (10, 40), (12, 50)])
-  expect recommended_habit(course, samples.middle).lines()[2..] == [
+  expect recommended_habit(advice.advise(course).trials[1]).lines()[2..] == [
     "  start in gear middle at 30.0 mph",
     "  engine brake on",
     "  at mile 0.7 hold 25.0 mph",

@@ -1,4 +1,4 @@
-// Reads the habits in a lesson file.
+// Reads the habits in a lesson file, and writes one out as such lines.
 import ./habits { Action, Cue, Habit }
 import ./lines { Line }
 import ./motion { Course }
@@ -104,4 +104,27 @@ fn parse_mph(line: Line, word: Str) -> Mph { line.decimal<Speed>(word, "the spee
 fn find_gear(course: Course, line: Line, name: Str) -> Gear {
   course.truck.gears.first_where(gear => gear.name == name)
     else fail line.mistake("gear {name} isn't one of the listed gears")
+}
+
+// The lines aren't wrapped, so that they can be read back.
+pub fn write_habit(habit: Habit) -> Text {
+  var text = "habit {habit.name}\n  start in gear {habit.gear.name} at {habit.mph} mph\n"
+  for cue in habit.cues {
+    place = if cue.mile == 0 { "" } else { "at mile {short(cue.mile)} " }
+    text.add("  {place}{write_action(cue.action)}\n")
+  }
+
+  text
+}
+
+fn write_action(action: Action) -> Text {
+  match action {
+    :style(:hold(mph)) => "hold {mph} mph"
+    :style(:snub(high, low)) => "snub from {high} to {low} mph"
+    :style(:fan(mph)) => "fan at {mph} mph"
+    :style(:drag(psi)) => "drag at {psi} psi"
+    :style(:no_brakes) => "no brakes"
+    :engine_brake(is_on) => if is_on { "engine brake on" } else { "engine brake off" }
+    :shift(gear) => "shift to gear {gear.name}"
+  }
 }

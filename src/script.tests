@@ -9,7 +9,7 @@ fn complaint(text: Str) -> Text {
 
 fn cue_complaint(cues: Str) -> Text { complaint("habit A\nstart in gear low at 9 mph\n{cues}") }
 
-test "reads every kind of cue" {
+test "reads every kind of cue, and reads back what it writes" {
   text = """
     habit Does it all
       start in gear high at 50 mph
@@ -36,6 +36,7 @@ test "reads every kind of cue" {
   ]
   expect habits_in(text)
     == [Habit { ..habit(high, 50, cues), name: "Does it all" }, habit(middle, 40)]
+  expect habits_in(habits_in(text).map(write_habit).join("")) == habits_in(text)
 }
 
 test complaint {
