@@ -146,7 +146,7 @@ fn marked_verdict(lost: [Int], spacing: Spacing) -> Text {
   (text.cut_text("could still stop: ").1 else panic("there's a verdict")).trim()
 }
 
-test "the last point is given as the nearest marker, or the earlier of two" {
+test "the marker that's given is the last one at or before the last point" {
   expect marked_verdict([51], 0.5) == "the mile 0.5 marker, in 150 ft."
   expect marked_verdict([76], 0.5) == "the mile 0.5 marker, in 150 ft."
   expect marked_verdict([71], 0.2) == "the mile 0.6 marker, in 160 ft."

@@ -73,7 +73,7 @@ test "a tenth of a mph or one degree over a limit breaks it" with scenarios {
 }
 
 test "a gear is too high if its top speed is just over twice the lowest sign" with scenarios {
-  check_case("lugging")
+  check_case("too-high")
 }
 
 test "a gear whose trial runs low on air isn't recommended" with scenarios { check_case("low-air") }
@@ -149,7 +149,7 @@ test "markers are listed after the limits, and a habit that can always stop gets
 }
 
 test "a marker that comes just after the stop is lost isn't named" with scenarios {
-  check_case("markers-tie")
+  check_case("markers-too-late")
 }
 
 test "the marker at the top is named, but only if the truck could stop there" with scenarios {

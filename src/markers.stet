@@ -25,10 +25,9 @@ pub fn last_marker_to_stop(run: Run, spacing: Spacing) -> Size? {
   run.points[..=last].find_last_where(point => stands_at(point.mile, spacing))
 }
 
-// Whether `run` has a point at each of the `checked` miles in turn, up to its last point.
-spec fn follows(run: Run, checked: [Miles]) -> Bool {
-  1 <= run.points.size <= checked.size
-    and every at in 0..run.points.size - 1 { run.points[at].mile == checked[at] }
+// Whether `run` has a point at each hundredth of a mile in turn, up to its final point.
+spec fn checks_every_hundredth(run: Run) -> Bool {
+  every at in 0..run.points.size - 1 { run.points[at].mile.units == at }
 }
 
 // A marker is named just when the truck can stop at the top, and somewhere can't. It's the last
@@ -49,29 +48,20 @@ pub proof fn names_the_right_marker(course: Course, habit: Habit, spacing: Spaci
     is_right_marker(last_marker_to_stop(run, spacing), run, spacing)
   }
 
-  if course.road.checked_miles() returns checked and descent.drive(course, habit) returns run {
-    no_marker_is_skipped(checked, run, spacing)
+  if course.road.checked_miles() returns _ and descent.drive(course, habit) returns run {
+    no_marker_is_skipped(run, spacing)
   }
 }
 
-proof fn no_marker_is_skipped(checked: [Miles], run: Run, spacing: Spacing) {
-  require follows(run, checked), checked[0] == 0
-  require every at, mile in checked {
-    every above in 0..at { checked[above] < mile }
-  }
-
-  require every mile: Miles {
-    if 0 <= mile <= checked[checked.size - 1] and mile.units % 10 == 0 { checked.has(mile) }
-  }
+proof fn no_marker_is_skipped(run: Run, spacing: Spacing) {
+  require checks_every_hundredth(run)
 
   claim is_right_marker(last_marker_to_stop(run, spacing), run, spacing)
 
   spec gap = spacing.units * 10
   if run.points.find_where(point => point.stop is :impossible) is some(lost) and lost > 0 {
-    spec exact = checked[lost - 1].units
-
-    // The marker's place is a whole tenth that's on the road, so the run has a point there.
-    spec place = Miles.units(exact / gap * gap)
-    prove checked.has(place)
+    // Every hundredth is checked, so the run has a point at the marker's place.
+    spec place = (lost - 1) / gap * gap
+    prove run.points[place].mile.units == place and stands_at(run.points[place].mile, spacing)
   }
 }

@@ -55,8 +55,8 @@ pub fn first_below_half(course: Course, gear: Gear) -> Miles? {
   none
 }
 
-// The last sentence of an account, from the ticket's words and with none of markers' code. It's
-// none where the sentence is as it would be without markers.
+// The last sentence of an account, with none of markers' code. It names the last marker at or
+// before the last point, and is none where the sentence is as it would be without markers.
 pub fn marker_sentence(run: Run, spacing: Spacing, bottom: Miles) -> Text? {
   lost = try run.points.find_where(point => point.stop is :impossible)
   if lost == 0 { return none }
@@ -64,10 +64,8 @@ pub fn marker_sentence(run: Run, spacing: Spacing, bottom: Miles) -> Text? {
   last = run.points[lost - 1].mile.units
   var places = List<Int>()
   for place in 0..=bottom.units by spacing.units * 10 { places.push(place) }
-  nearest_first = places.sorted_by(place => ((place - last).abs(), place))
 
-  // The last point is never too late, whichever marker is nearest.
-  marker = nearest_first.first_where(place => place <= last) else panic("one is at the top")
+  marker = places.last_where(place => place <= last) else panic("one is at the top")
   tried = run.points.first_where(point => point.mile.units == marker) else panic("it's checked")
   distance = match tried.stop {
     :clean(feet) => "{feet.with_commas()} ft"

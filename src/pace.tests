@@ -26,7 +26,7 @@ test "the driver doesn't speed up between two low signs that are close" {
 type Gap = Int where 1 <= it <= 70
 
 // The model works in hundredths of a mile, and looks at every sign from every one of them.
-test "the legs agree with the ticket's rule at every hundredth of a mile" (
+test "the legs hold the lowest of the cruising speed, the limit and any sign within half a mile" (
   gaps: [(Gap, PostedMph); 6],
   cruising_mph: Mph,
 ) {

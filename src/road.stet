@@ -54,6 +54,7 @@ pub fn Road.grade_at(self, feet: F64) -> Grade {
 pub fn Road.checked_miles(self) -> List<Miles> {
   // They're the top and every hundredth of a mile, however the road is divided into stretches.
   claim every mile: Miles { result.has(mile) == (0 <= mile <= @length()) }
+  claim every at, mile in result { mile.units == at }
 
   // They run from the top to the bottom, in order and with no repeats.
   claim result.size >= 2 and result[0] == 0 and result[result.size - 1] == @length()
