@@ -1,7 +1,7 @@
 // Reads a lesson file. README.md describes its lines.
 import ./drums { Inches }
 import ./habits { Habit }
-import ./limits { Limits, Sign }
+import ./limits { DrumLimit, Limits, PostedMph, Sign }
 import ./lines { Line, Mistake }
 import ./markers { Gap, Spacing }
 import ./motion { Course, Room }
@@ -56,16 +56,18 @@ type Setup {
   stopping_feet: Room? = none,
   gears: List<Gear> = [],
   brakes: List<Brake> = [],
-  limits: Limits = Limits(),
-  sign_lines: List<Int> = [],  // The number of each sign's line.
+  signs: List<SignLine> = [],
+  drum_degrees: DrumLimit? = none,
   marker_spacing: Spacing? = none,
 }
+
+type SignLine { sign: Sign, line_number: Int }
 
 fn build_course(setup: Setup) -> Course {
   if setup.gears.is_empty() { fail missing("gear") }
   if setup.brakes.is_empty() { fail missing("brake") }
   whole_road = setup.road else fail missing("road")
-  setup.check_signs(whole_road.length())
+  posted = setup.build_limits(whole_road.length())
   Course {
     road: whole_road,
     truck: Truck {
@@ -76,7 +78,7 @@ fn build_course(setup: Setup) -> Course {
       brakes: setup.brakes,
     },
     stopping_feet: setup.stopping_feet else default_stopping_feet,
-    limits: setup.limits,
+    limits: posted,
   }
 }
 
@@ -97,12 +99,13 @@ fn Setup.add(edit self, line: Line) {
       @engine_brake_hp = only_setting(line, @engine_brake_hp, hp, "the engine brake", 0, 2_000)
     ["stop", "within", feet, "ft"] =>
       @stopping_feet = only_setting(line, @stopping_feet, feet, "the room to stop", 50, 5280)
-    ["speed", "limit", mph, "mph"] => @add_sign(line, mph, "0")
-    ["speed", "limit", mph, "mph", "from", "mile", from] => @add_sign(line, mph, from)
-    ["drum", "limit", degrees, "F"] => @limits.drum_degrees =
-      only_setting(line, @limits.drum_degrees, degrees, "the drum limit", 200, 1_000)
+    ["speed", "limit", mph, "mph"] => @add_sign(line, parse_posted_mph(line, mph), 0)
+    ["speed", "limit", mph, "mph", "from", "mile", from] =>
+      @add_sign(line, parse_posted_mph(line, mph), parse_sign_mile(line, from))
+    ["drum", "limit", degrees, "F"] =>
+      @drum_degrees = only_setting(line, @drum_degrees, degrees, "the drum limit", 200, 1_000)
     ["markers", "every", miles, "mile" | "miles"] => {
-      if @marker_spacing is not none { fail line.mistake("the markers are given twice") }
+      refuse_repeat(line, @marker_spacing, "the markers are")
       @marker_spacing = line.decimal<Gap>(miles, "the spacing", 0.1, 5)
     }
     ["gear", name, "up", "to", mph, "mph"] => {
@@ -122,8 +125,12 @@ fn Setup.add(edit self, line: Line) {
 
 // Reads a whole number that a lesson may give only once.
 fn only_setting(line: Line, earlier: Int?, word: Str, what: Str, low: Int, high: Int) -> Int {
-  if earlier is not none { fail line.mistake("{what} is given twice") }
+  refuse_repeat(line, earlier, "{what} is")
   line.whole(word, what, low, high)
+}
+
+fn refuse_repeat<T>(line: Line, earlier: T?, subject_and_verb: Str) {
+  if earlier is not none { fail line.mistake("{subject_and_verb} given twice") }
 }
 
 fn Setup.add_stretch(edit self, line: Line, miles: Str) {
@@ -132,25 +139,39 @@ fn Setup.add_stretch(edit self, line: Line, miles: Str) {
   if edit @road is some(above) { above.extend(length, grade) } else { @road = Road(length, grade) }
 }
 
-fn Setup.add_sign(edit self, line: Line, speed: Str, from: Str) {
-  mph = line.whole(speed, "the speed limit", 5, 120)
-  start = Miles.read(from)
-    else fail line.mistake("the mile must be a number, in steps of 0.01, not '{from}'")
-  if start < 0 { fail line.mistake("this sign must be at mile 0 or past it") }
-  if @limits.signs.last() is some(above) and start <= above.mile {
-    fail line.mistake("this sign must be past the one before it, at {mile(above.mile)}")
+fn Setup.add_sign(edit self, line: Line, mph: PostedMph, start: Miles) {
+  if @signs.last() is some(above) and start <= above.sign.mile {
+    fail line.mistake("this sign must be past the one before it, at {mile(above.sign.mile)}")
   }
 
-  @limits.post(Sign { mile: start, mph })
-  @sign_lines.push(line.number)
+  @signs.push(SignLine { sign: Sign { mile: start, mph }, line_number: line.number })
 }
 
 // A sign may be listed before its road, so this has to wait until every line has been read.
-fn Setup.check_signs(self, bottom: Miles) {
-  if @limits.signs.find_where(sign => sign.mile >= bottom) is some(at) {
-    message = "this sign must be short of the bottom, at {mile(bottom)}"
-    fail Mistake { line: @sign_lines[at], message }
+fn Setup.build_limits(self, bottom: Miles) -> Limits {
+  var posted = Limits()
+  posted.drum_degrees = @drum_degrees
+  for given in @signs {
+    if given.sign.mile >= bottom {
+      message = "this sign must be short of the bottom, at {mile(bottom)}"
+      fail Mistake { line: given.line_number, message }
+    }
+
+    posted.post(given.sign)
   }
+
+  posted
+}
+
+fn parse_posted_mph(line: Line, word: Str) -> PostedMph {
+  line.whole(word, "the speed limit", 5, 120)
+}
+
+fn parse_sign_mile(line: Line, word: Str) -> Miles {
+  start = Miles.read(word)
+    else fail line.mistake("the mile must be a number, in steps of 0.01, not '{word}'")
+  if start < 0 { fail line.mistake("this sign must be at mile 0 or past it") }
+  start
 }
 
 fn parse_grade(line: Line) -> Grade {

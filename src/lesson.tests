@@ -114,6 +114,12 @@ test "the first sign that isn't short of the bottom is the mistake" {
   expect complaint("{signs}\n{setup}") == "2: this sign must be short of the bottom, at mile 1.75"
 }
 
+test "a sign's speed is read before its mile, and its mile is checked before a line is missed" {
+  expect after_setup("speed limit 4 mph from mile x").starts_with("10: the speed limit must be")
+  expect complaint(setup.replace("weight 80,000 lb", "speed limit 30 mph from mile 2"))
+    == "4: this sign must be short of the bottom, at mile 1.75"
+}
+
 test "reads the markers' spacing, in miles or a mile, before or after the road" {
   (number, tenths) = each(("0.1", 1), ("0.50", 5), ("1", 10), ("1.0", 10), ("5", 50))
   given = "markers every {number} {each("mile", "miles")}"
