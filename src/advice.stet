@@ -199,5 +199,9 @@ fn find_lugging(run: Run) -> Flaw? {
 }
 
 fn highest_workable(trials: [Trial]) -> Trial? {
+  claim if result is some(best) {
+    best.flaw is none and any trial in trials { identical(trial, best) }
+  }
+
   trials.filter(trial => trial.flaw is none).max_by(trial => trial.gear().top_mph)
 }
