@@ -54,7 +54,7 @@ fn Drum.friction(self) -> F64 {
 }
 
 // The force that each psi adds, once the shoes touch.
-fn Drum.grip(self) -> F64 { pounds_per_psi * @push() * @friction() }
+inline fn Drum.grip(self) -> F64 { pounds_per_psi * @push() * @friction() }
 
 pub fn Drum.force(self, psi: F64) -> F64 { max(psi - @contact_psi(), 0.0) * @grip() }
 

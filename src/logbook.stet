@@ -39,7 +39,8 @@ pub fn Logbook.record(edit self, rig: Rig, incident: Incident) {
 // The warnings that are on at one moment. Each is recorded whenever it comes on.
 pub type Warnings { is_air_low: Bool, are_springs_on: Bool, is_overspeeding: Bool }
 
-pub fn Warnings.new(truck: Truck, rig: Rig) -> Warnings {
+// This is inline because it runs on every tick.
+pub inline fn Warnings.new(truck: Truck, rig: Rig) -> Warnings {
   Warnings {
     is_air_low: rig.air.is_low(),
     are_springs_on: rig.air.are_springs_on,

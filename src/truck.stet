@@ -25,7 +25,7 @@ pub fn Truck.rpm(self, gear: Gear, mph: F64) -> F64 {
 }
 
 // The engine is judged by the whole rpm that the report prints.
-pub fn Truck.overspeeds(self, gear: Gear, mph: F64) -> Bool {
+pub inline fn Truck.overspeeds(self, gear: Gear, mph: F64) -> Bool {
   // Up to the gear's top speed is never too fast, and 0.1% more always is.
   claim if 0.0 <= mph <= F64(gear.top_mph) { not result }
   claim if 1.001 * F64(gear.top_mph) <= mph <= 1000.0 { result }
