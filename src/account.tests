@@ -1,7 +1,7 @@
+import ./descent
 import ./habits { Action, Habit }
 import ./road { Miles }
 import ./samples { habit, high, hill, low, middle, posted }
-import ./descent
 
 fn account_of(course: Course, driver: Habit) -> Text {
   render(course, driver.name, descent.drive(course, driver))
